@@ -1,0 +1,65 @@
+// What the face of a tile shows, and the one rule about how that may change.
+import ./alphabet { Letter, letter_of }
+import ./glyph { Glyph, Stroke }
+
+pub const space_count = 5
+
+pub type Space = Int where 0 <= it < space_count
+
+// One stroke in one place.
+pub data Scratch { space: Space, stroke: Stroke }
+
+pub data Face { glyphs: [Glyph; space_count] = [Glyph {}; space_count] }
+
+// Reads a pattern that has a letter or a dot for each space, such as ".FOX.".
+pub fn Face.parse(pattern: Str) -> Face? {
+  if pattern.size != space_count { return none }
+  var face = Face {}
+  for space in 0..space_count {
+    if pattern[space] == '.' { continue }
+    letter = try Letter.parse("{Char(pattern[space])}")
+    face.glyphs[space] = letter.glyph()
+  }
+
+  face
+}
+
+// The pattern that `parse` reads, with a question mark for strokes that aren't a letter.
+pub fn Face.pattern(self) -> Text { @glyphs.map(symbol).join("") }
+
+fn symbol(glyph: Glyph) -> Text {
+  if glyph.is_empty() { "." } else { letter_of(glyph)?.capital() else "?" }
+}
+
+// The pattern without the empty spaces at its ends, as in "FOX".
+pub fn Face.word(self) -> Text { @pattern().replace(".", " ").trim() }
+
+pub fn Face.has(self, scratch: Scratch) -> Bool { @glyphs[scratch.space].has(scratch.stroke) }
+
+pub fn Face.contains(self, other: Face) -> Bool {
+  claim result == every scratch: Scratch {
+    if other.has(scratch) { @has(scratch) }
+  }
+
+  for space in 0..space_count {
+    if not @glyphs[space].contains(other.glyphs[space]) { return false }
+  }
+
+  true
+}
+
+// A face follows another if it has all of that one's strokes, in the same places, and more.
+pub fn Face.follows(self, earlier: Face) -> Bool { @contains(earlier) and self != earlier }
+
+// The scratches that this face has and `earlier` hasn't, from left to right.
+pub fn Face.scratches_since(self, earlier: Face) -> List<Scratch> {
+  var scratches = List<Scratch>()
+  for space in 0..space_count {
+    added = @glyphs[space].minus(earlier.glyphs[space])
+    for stroke in added.strokes() { scratches.push(Scratch { space, stroke }) }
+  }
+
+  scratches
+}
+
+pub fn Face.scratches(self) -> List<Scratch> { @scratches_since(Face {}) }
