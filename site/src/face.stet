@@ -37,8 +37,10 @@ pub fn Face.word(self) -> Text { @pattern().replace(".", " ").trim() }
 pub fn Face.has(self, scratch: Scratch) -> Bool { @glyphs[scratch.space].has(scratch.stroke) }
 
 pub fn Face.contains(self, other: Face) -> Bool {
-  claim result == every scratch: Scratch {
-    if other.has(scratch) { @has(scratch) }
+  claim result == every space in 0..space_count {
+    every stroke: Stroke {
+      if other.glyphs[space].has(stroke) { @glyphs[space].has(stroke) }
+    }
   }
 
   for space in 0..space_count {
@@ -49,7 +51,9 @@ pub fn Face.contains(self, other: Face) -> Bool {
 }
 
 // A face follows another if it has all of that one's strokes, in the same places, and more.
-pub fn Face.follows(self, earlier: Face) -> Bool { @contains(earlier) and self != earlier }
+pub fn Face.follows(self, earlier: Face) -> Bool {
+  @contains(earlier) and not earlier.contains(self)
+}
 
 // The scratches that this face has and `earlier` hasn't, from left to right.
 pub fn Face.scratches_since(self, earlier: Face) -> List<Scratch> {
