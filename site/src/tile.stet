@@ -1,0 +1,61 @@
+// A tile, and all the words that it has been.
+import ./chain { is_chain, longest_from, strokes_build_up }
+import ./face { Face }
+
+// `listed` has every face that reads as a built-in word.
+pub type Tile { listed: Frozen<List<Face>>, pub readonly history: List<Face> }
+  // A tile has only ever read as listed words, and each kept all the strokes of the one before.
+  claim @history.size > 0 and is_chain(@history, @listed.value)
+
+pub fn Tile.start(first: Face, take listed: Frozen<List<Face>>) -> Tile? {
+  claim (result is not none) == listed.value.has(first)
+  claim if result is some(tile) { tile.history == [first] }
+
+  if not listed.value.has(first) { return none }
+  Tile { listed, history: [first] }
+}
+
+pub fn Tile.face(self) -> Face { @history[@history.size - 1] }
+
+pub fn Tile.allows(self, next: Face) -> Bool { next.follows(@face()) and @listed.value.has(next) }
+
+// This is the only way that a tile changes. It returns false if the cut is refused.
+pub fn Tile.cut(edit self, next: Face) -> Bool {
+  claim result == (@listed.value.has(next) and next.follows(old @face()))
+  claim if result { @history == old @history + [next] } else { identical(self, old self) }
+
+  // No scratch is ever taken back, however long ago it was cut.
+  claim every earlier in old @history { @face().contains(earlier) }
+
+  is_allowed = @allows(next)
+  if is_allowed { @history.push(next) }
+  proof strokes_build_up(@history, @listed.value)
+  is_allowed
+}
+
+pub fn Tile.is_finished(self) -> Bool {
+  claim result == every next: Face { not @allows(next) }
+
+  face = @face()
+  not @listed.value.any(next => next.follows(face))
+}
+
+// The longest chain that the starting word allows. Its size is the tile's target.
+pub fn Tile.best_history(self) -> List<Face> {
+  claim is_chain(result, @listed.value) and result.first() == @history[0]
+  claim every rival: List<Face> {
+    if is_chain(rival, @listed.value) and rival.first() == @history[0] { rival.size <= result.size }
+  }
+
+  // Nobody is ever shown a target that they've already passed.
+  claim @history.size <= result.size
+
+  longest_from(@history[0], @listed.value)
+}
+
+// The longest chain from the word that the tile shows now, beginning with that word.
+pub fn Tile.best_ending(self) -> List<Face> {
+  claim if result.size > 1 { @allows(result[1]) } else { @is_finished() }
+
+  longest_from(@face(), @listed.value)
+}

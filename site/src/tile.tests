@@ -1,0 +1,24 @@
+import ./helpers { face_of, faces_of, small_tile }
+
+test "a tile takes a listed word that keeps its strokes, and nothing else" {
+  var tile = small_tile()
+  expect tile.cut(face_of(".POX."))
+  for refused in faces_of(".POX. .FOX. .ROX. ..BOX") { expect not tile.cut(refused) }
+  expect tile.history == faces_of(".FOX. .POX.")
+}
+
+test "a tile is finished at a dead end, even one that's short of the target" {
+  var tile = small_tile()
+  expect not tile.is_finished()
+  expect tile.cut(face_of(".BOXY"))
+  expect tile.is_finished()
+  expect tile.best_history() == faces_of(".FOX. .POX. .BOX. .BOXY")
+}
+
+test "the best ending starts from the word that's showing" {
+  var tile = small_tile()
+  expect tile.cut(face_of(".FOXY"))
+  expect tile.best_ending() == faces_of(".FOXY .BOXY")
+}
+
+expect Tile.start(face_of(".ROX."), Frozen.of(faces_of(".FOX."))) is none
