@@ -1,0 +1,17 @@
+// Paints a whole scene on a canvas.
+import browser
+import ../layout
+import ../scene { Scene }
+import ./groove { Groove }
+import ./slab
+
+// The canvas may have any number of pixels, as long as it has the tile's proportions.
+pub fn paint(canvas: HTMLCanvasElement, scene: Scene) {
+  pen = canvas.get_context("2d") else return
+  scale = F64(canvas.width) / layout.width
+  pen.set_transform(scale, 0, 0, scale, 0, 0)
+  pen.clear_rect(0, 0, layout.width, layout.height)
+
+  slab.paint(pen, scene.seed)
+  groove.paint(pen, scene.face.scratches().map(Groove.of))
+}
