@@ -1,0 +1,73 @@
+// The next word is tried out in pencil, which can be rubbed out, before it's cut for good.
+import ./alphabet { Letter }
+import ./face { Face, Scratch, Space, space_count }
+import ./glyph { Glyph }
+import ./tile { Tile }
+
+// The next letter that's chosen goes in the space at `cursor`.
+pub data Sketch { pencil: Face = Face {}, cursor: Space = 0 }
+
+// A sketch with no marks, and with its cursor on the word's first letter.
+pub fn Sketch.blank(cut: Face) -> Sketch {
+  Sketch { cursor: cut.glyphs.find_where(glyph => not glyph.is_empty()) else 0 }
+}
+
+// The face that the tile would have if the pencil marks were cut.
+pub fn Sketch.over(self, cut: Face) -> Face {
+  claim result.contains(cut) and result.contains(@pencil)
+
+  var face = cut
+  for space in 0..space_count {
+    face.glyphs[space] = cut.glyphs[space].plus(@pencil.glyphs[space])
+  }
+
+  face
+}
+
+pub fn Sketch.move_cursor(edit self, step: Int) {
+  @cursor = (@cursor + step).clamp(0, space_count - 1)
+}
+
+// Pencils in a stroke, unless it's been cut already.
+pub fn Sketch.draw(edit self, scratch: Scratch, cut: Face) {
+  @cursor = scratch.space
+  edit glyph = @pencil.glyphs[scratch.space]
+  if not cut.has(scratch) { glyph = glyph.plus(Glyph.of([scratch.stroke])) }
+}
+
+pub fn Sketch.toggle(edit self, scratch: Scratch, cut: Face) {
+  if not @pencil.has(scratch) { return @draw(scratch, cut) }
+  @cursor = scratch.space
+  edit glyph = @pencil.glyphs[scratch.space]
+  glyph = glyph.minus(Glyph.of([scratch.stroke]))
+}
+
+// Pencils in a letter and moves on. It returns false if the letter lacks a stroke that's cut there.
+pub fn Sketch.write(edit self, letter: Letter, cut: Face) -> Bool {
+  beneath = cut.glyphs[@cursor]
+  if not letter.glyph().contains(beneath) { return false }
+  @pencil.glyphs[@cursor] = letter.glyph().minus(beneath)
+  @move_cursor(1)
+  true
+}
+
+// Rubs out the cursor's space, or the one before it if that has no pencil marks.
+pub fn Sketch.back_up(edit self) {
+  if @pencil.glyphs[@cursor].is_empty() { @move_cursor(-1) }
+  @pencil.glyphs[@cursor] = Glyph {}
+}
+
+pub type Verdict = blank | not_a_letter(Space) | has_gap | unlisted(Text) | ready(Text)
+
+// Whether the sketch can be cut, and if it can't, why.
+pub fn Sketch.verdict(self, tile: Tile) -> Verdict {
+  claim (result is :ready(_)) == tile.allows(@over(tile.face()))
+
+  face = @over(tile.face())
+  if tile.allows(face) { return :ready(face.word()) }
+  if face == tile.face() { return :blank }
+  if face.glyphs.find_where(is_scribble) is some(space) { return :not_a_letter(space) }
+  if face.word().has(' ') { :has_gap } else { :unlisted(face.word()) }
+}
+
+fn is_scribble(glyph: Glyph) -> Bool { not glyph.is_empty() and alphabet.letter_of(glyph) is none }
