@@ -59,3 +59,28 @@ canvas {
   width: 100%;
   height: auto;
 }
+
+main {
+  display: grid;
+  grid-template-columns: minmax(0, 1fr) 17rem;
+  gap: 2rem;
+}
+
+@media (width < 58rem) {
+  main {
+    grid-template-columns: minmax(0, 1fr);
+  }
+}
+
+.glyph {
+  width: auto;
+  height: var(--glyph-height, 1.8rem);
+  fill: none;
+  stroke: currentColor;
+  stroke-width: 1.9;
+  stroke-linecap: round;
+}
+
+.glyph .added {
+  stroke: var(--added, var(--ember));
+}

@@ -1,12 +1,9 @@
 // One More Scratch: turn one word into another by scratching more strokes into a clay tile.
-import ./face { Face }
-import ./scene { Scene }
-import ./tile_picture { TilePicture }
+import ./keys
+import ./views/workbench { Workbench }
 
 view Page() {
-  live face = Face.parse(".FOX.") else Face {}
-
-  <div class="workshop dark">
+  <div class="workshop dark" on.keydown={keys.press(event)}>
     <header>
       <hgroup>
         <h1>"One More Scratch"</h1>
@@ -14,13 +11,7 @@ view Page() {
       </hgroup>
     </header>
     <main>
-      <TilePicture
-        id="tile"
-        scene={Scene { seed: 0, face: @face }}
-        pixels={1600}
-        role="img"
-        aria-label="A clay tile that reads {@face.word()}"
-      />
+      <Workbench/>
     </main>
   </div>
 }

@@ -1,13 +1,68 @@
 import test_tabs { css, open_tab }
+import ./player { advice, cut_all, press_all, reading, surface_at }
 
 with test_tabs
 
-test "the tile shows its word in dark clay on pale slip" {
+test "a letter is pencilled first, and shows the clay once it's cut" {
   tab = open_tab("/")
-  expect tab.name_of(css("#tile")) == "A clay tile that reads FOX"
+  expect surface_at(tab, player.top_of_f) == :clay
+  expect surface_at(tab, player.bowl_of_p) == :slip
+  tab.click("P")
+  expect reading(tab) == "FOX" and surface_at(tab, player.bowl_of_p) == :pencil
+  tab.click("Cut POX")
+  expect reading(tab) == "POX" and surface_at(tab, player.bowl_of_p) == :clay
+  expect surface_at(tab, player.foot_of_e) == :slip
+}
 
-  // These are the top of the F, and the place where an E would have its foot.
-  scale = tab.bounding_box(css("#tile")).width / 1000.0
-  expect tab.color_at(css("#tile"), 330.0 * scale, 218.0 * scale).g < 90
-  expect tab.color_at(css("#tile"), 330.0 * scale, 402.0 * scale).g > 180
+test "the rack lights up the letters that fit the cursor's space" {
+  tab = open_tab("/")
+  expect tab.texts(css(".fits")) == ["A", "B", "E", "F", "P", "R"]
+  tab.click("Next space")
+  expect tab.texts(css(".fits")) == ["O", "Q"]
+  for _ in 0..3 { tab.click("Previous space") }
+  expect tab.count(css(".fits")) == 26
+}
+
+test "a letter that doesn't fit is refused, and the scratches in its way are shown" {
+  tab = open_tab("/")
+  tab.press("k")
+  expect advice(tab) == "K won't fit in space 2, since it would lose a scratch."
+  expect surface_at(tab, player.top_of_f) == :warning
+  expect surface_at(tab, player.leg_of_r) == :slip
+  tab.press("right")
+  expect surface_at(tab, player.top_of_f) == :clay
+}
+
+test "a word that isn't listed can't be cut" {
+  tab = open_tab("/")
+  press_all(tab, "r enter")
+  expect advice(tab) == "ROX isn't in the word list."
+  expect tab.is_disabled("Cut") and reading(tab) == "FOX"
+}
+
+test "pencil can be rubbed out, and scratches can't" {
+  tab = open_tab("/")
+  press_all(tab, "p enter b")
+  tab.click("Rub out")
+  expect tab.is_disabled("Rub out")
+  press_all(tab, "b o x y backspace")
+  expect tab.is_enabled("Cut BOX")
+  press_all(tab, "escape backspace backspace ctrl+z enter")
+  expect reading(tab) == "POX" and tab.is_disabled("Rub out")
+}
+
+test "Enter cuts after a click on a letter, but presses a button that was tabbed to" {
+  tab = open_tab("/")
+  tab.click("P")
+  press_all(tab, "enter enter b")
+  tab.press_in("Rub out", "enter")
+  expect reading(tab) == "POX" and tab.is_disabled("Rub out")
+}
+
+test "a tile is finished only when no word can follow" {
+  tab = open_tab("/")
+  cut_all(tab, ".BOX.")
+  expect tab.is_visible("Cut")
+  cut_all(tab, ".BOXY")
+  expect advice(tab).starts_with("No word can follow BOXY.") and not tab.is_visible("Cut")
 }

@@ -1,7 +1,7 @@
 import browser
-import ./layout
-import ./paint/picture
-import ./scene { Scene }
+import ../layout
+import ../paint/picture
+import ../scene { Scene }
 
 // A canvas that's `pixels` wide, and is painted again whenever its scene changes.
 pub view TilePicture(scene: Scene, pixels: Int, ...canvas) {

@@ -1,0 +1,47 @@
+// What the player is doing to the tile. None of it is saved until a word is cut.
+import ./alphabet { Letter }
+import ./face { Face }
+import ./sketch { Sketch }
+import ./studio
+
+pub var sketch = Sketch.blank(studio.tile.face())
+
+// The letter that was just tried in the cursor's space, if it didn't fit.
+pub var misfit: Letter? = none
+
+pub live face = studio.tile.face()
+pub live is_finished = studio.tile.is_finished()
+pub live verdict = @sketch.verdict(studio.tile)
+
+// The scratches that are in the misfit's way.
+pub live clashes = if @misfit is some(letter) { scratches_outside(letter) } else { Face {} }
+
+fn scratches_outside(letter: Letter) -> Face {
+  var outside = Face {}
+  outside.glyphs[@sketch.cursor] = @face.glyphs[@sketch.cursor].minus(letter.glyph())
+  outside
+}
+
+pub fn write(letter: Letter) {
+  @misfit = if @sketch.write(letter, @face) { none } else { letter }
+}
+
+pub fn move_cursor(step: Int) {
+  @misfit = none
+  @sketch.move_cursor(step)
+}
+
+pub fn back_up() {
+  @misfit = none
+  @sketch.back_up()
+}
+
+pub fn rub_out() {
+  @misfit = none
+  @sketch = Sketch.blank(@face)
+}
+
+pub fn cut() {
+  if not studio.cut(@sketch.over(@face)) { return }
+  rub_out()
+}

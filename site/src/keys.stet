@@ -1,0 +1,39 @@
+// Playing by the keyboard.
+import widgets/shortcuts { Command }
+import ./alphabet { Letter }
+import ./bench
+
+pub type Action = previous_space | next_space | back_up | rub_out
+
+pub const commands: List<Command<Action>> = [
+  Command { id: Action.previous_space, label: "Go to the previous space", keys: "left" },
+  Command { id: Action.next_space, label: "Go to the next space", keys: "right" },
+  Command { id: Action.back_up, label: "Rub out a letter", keys: "backspace" },
+  Command { id: Action.rub_out, label: "Rub out all the pencil", keys: "escape" },
+]
+
+var listener = shortcuts.Listener()
+
+pub fn press(event: KeyEvent) {
+  if bench.is_finished or event.ctrl or event.meta or event.alt { return }
+
+  // Enter isn't among the commands, since a button that has the focus needs it.
+  if event.key == "Enter" and event.target_is_self {
+    bench.cut()
+  } else if Letter.parse(event.key) is some(letter) {
+    bench.write(letter)
+  } else {
+    run(@listener.press(event, commands) else return)
+  }
+
+  Window.focus("tile")
+}
+
+fn run(action: Action) {
+  match action {
+    :previous_space => bench.move_cursor(-1)
+    :next_space => bench.move_cursor(1)
+    :back_up => bench.back_up()
+    :rub_out => bench.rub_out()
+  }
+}

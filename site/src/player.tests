@@ -1,0 +1,41 @@
+// What the page tests do and look at.
+import test_tabs { BrowserTab, css }
+
+pub fn press_all(tab: BrowserTab, keys: Str) {
+  for key in keys.words() { tab.press(key) }
+}
+
+// Types a pattern such as ".POX.", from the first space, and cuts it.
+pub fn cut_all(tab: BrowserTab, patterns: Str) {
+  for pattern in patterns.words() {
+    press_all(tab, "left left left left")
+    for symbol in pattern.lower_ascii().chars {
+      tab.press(if symbol == '.' { "right" } else { "{symbol}" })
+    }
+
+    tab.click("Cut {pattern.replace(".", "")}")
+  }
+}
+
+pub fn advice(tab: BrowserTab) -> Text { tab.texts(css("#advice")).join("") }
+
+pub fn reading(tab: BrowserTab) -> Text {
+  tab.name_of(css("#tile")).replace("A clay tile that reads ", "")
+}
+
+pub type Surface = slip | clay | pencil | warning
+
+// What the canvas shows at a point, which is given in thousandths of the tile's width.
+pub fn surface_at(tab: BrowserTab, point: (F64, F64)) -> Surface {
+  scale = tab.bounding_box(css("#tile")).width / 1000.0
+  color = tab.color_at(css("#tile"), point.0 * scale, point.1 * scale)
+  if color.b > color.r + 30 { return :pencil }
+  if color.g > 160 { return :slip }
+  if color.r > 220 { :warning } else { :clay }
+}
+
+// Points in the second space, where FOX has its F. They keep clear of its dots.
+pub const top_of_f = (302.0, 218.0)
+pub const foot_of_e = (302.0, 402.0)
+pub const bowl_of_p = (358.0, 264.0)
+pub const leg_of_r = (358.0, 356.0)

@@ -1,0 +1,50 @@
+// The tile that's being worked on, and the tools under it.
+import icons { Icon }
+import ../advice
+import ../bench
+import ../scene { Guides, Scene }
+import ./rack { Rack }
+import ./tile_picture { TilePicture }
+
+pub view Workbench() {
+  <section class="workbench" aria-label="Workbench">
+    <WorkingTile/>
+    // After a click on a tool, Enter should cut the word and not press that tool again.
+    <div class="tools" on.click={if event.click_count > 0 { Window.focus("tile") }}>
+      <div class="toolbar">
+        <p id="advice" role="status">{advice.sentence}</p>
+        if not bench.is_finished { <CuttingButtons/> }
+      </div>
+      if not bench.is_finished { <Rack/> }
+    </div>
+  </section>
+}
+
+view WorkingTile() {
+  live guides = Guides { sketch: bench.sketch, clashes: bench.clashes }
+
+  <TilePicture
+    id="tile"
+    scene={Scene {
+      seed: 0,
+      face: bench.face,
+      guides: if bench.is_finished { none } else { @guides },
+    }}
+    pixels={1600}
+    role="img"
+    aria-label="A clay tile that reads {bench.face.word()}"
+    tabindex="0"
+    on.keydown.enter={bench.cut()}
+  />
+}
+
+view CuttingButtons() {
+  <div class="buttons">
+    <button class="ghost" disabled={bench.verdict == :blank} on.click={bench.rub_out()}>
+      <Icon name={icons.eraser}/>"Rub out"
+    </button>
+    <button class="primary" disabled={bench.verdict is not :ready(_)} on.click={bench.cut()}>
+      if bench.verdict is :ready(word) { "Cut {word}" } else { "Cut" }
+    </button>
+  </div>
+}
