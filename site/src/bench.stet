@@ -1,6 +1,6 @@
 // What the player is doing to the tile. None of it is saved until a word is cut.
 import ./alphabet { Letter }
-import ./face { Face }
+import ./face { Face, Scratch }
 import ./sketch { Sketch }
 import ./studio
 
@@ -24,6 +24,16 @@ fn scratches_outside(letter: Letter) -> Face {
 
 pub fn write(letter: Letter) {
   @misfit = if @sketch.write(letter, @face) { none } else { letter }
+}
+
+pub fn draw(scratches: [Scratch]) {
+  @misfit = none
+  for scratch in scratches { @sketch.draw(scratch, @face) }
+}
+
+pub fn toggle(scratch: Scratch) {
+  @misfit = none
+  @sketch.toggle(scratch, @face)
 }
 
 pub fn move_cursor(step: Int) {

@@ -23,5 +23,11 @@ pub fn line_of(scratch: Scratch) -> Line {
   Line { from: dot(scratch.space, scratch.stroke.from), to: dot(scratch.space, scratch.stroke.to) }
 }
 
+// The space that's nearest to a point.
+pub fn space_at(point: Point) -> Space {
+  ((point.x - first_space_left) / space_width).floor().to_int_clamped(0, space_count - 1)
+}
+
+expect [-50.0, 244.0, 246.0, 2000.0].map(x => space_at(Point(x, 0.0))) == [0, 0, 1, 4]
 expect dot(2, (1, 1)) == Point(500.0, 310.0)
 expect dot(0, (0, 2)) == Point(104.0, 402.0)

@@ -24,3 +24,9 @@ pub fn Line.span(self) -> Point { @to - @from }
 
 // The point that's this share of the way along.
 pub fn Line.at(self, share: F64) -> Point { @from + @span() * share }
+
+// How far a point is from the nearest part of the line, which must have some length.
+pub fn Line.distance_to(self, point: Point) -> F64 {
+  share = (point - @from).dot(@span()) / @span().dot(@span())
+  (point - @at(share.clamp(0.0, 1.0))).length()
+}

@@ -1,5 +1,6 @@
 // All that a picture of a tile shows at one moment.
-import ./face { Face }
+import ./face { Face, Scratch }
+import ./point { Point }
 import ./sketch { Sketch }
 
 pub data Scene {
@@ -10,4 +11,4 @@ pub data Scene {
 }
 
 // What's drawn on a tile while its next word is being worked out.
-pub data Guides { sketch: Sketch, clashes: Face }
+pub data Guides { sketch: Sketch, clashes: Face, hovered: Scratch?, trail: List<Point> }

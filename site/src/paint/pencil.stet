@@ -14,10 +14,16 @@ pub fn paint_under_scratches(pen: Pen, guides: Guides) {
     }
   }
 
+  if guides.hovered is some(scratch) {
+    line = layout.line_of(scratch)
+    brush.line(pen, [line.from, line.to], 18.0, "rgb(52 112 186 / 0.2)")
+  }
+
   for scratch in guides.sketch.pencil.scratches() { paint_mark(pen, scratch) }
 }
 
 pub fn paint_over_scratches(pen: Pen, guides: Guides) {
+  brush.line(pen, guides.trail, 3.0, "rgb(52 112 186 / 0.6)")
   for scratch in guides.clashes.scratches() {
     brush.line(pen, Groove.of(scratch).points, 9.0, "#ff6a3d")
   }

@@ -11,6 +11,11 @@
   box-shadow: 0 1rem 1.6rem -0.7rem rgb(0 0 0 / 0.7);
 }
 
+.workable {
+  cursor: crosshair;
+  touch-action: none;
+}
+
 .toolbar {
   display: flex;
   flex-wrap: wrap;

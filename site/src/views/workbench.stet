@@ -2,6 +2,7 @@
 import icons { Icon }
 import ../advice
 import ../bench
+import ../pointer
 import ../scene { Guides, Scene }
 import ./rack { Rack }
 import ./tile_picture { TilePicture }
@@ -21,7 +22,12 @@ pub view Workbench() {
 }
 
 view WorkingTile() {
-  live guides = Guides { sketch: bench.sketch, clashes: bench.clashes }
+  live guides = Guides {
+    sketch: bench.sketch,
+    clashes: bench.clashes,
+    hovered: pointer.hovered,
+    trail: pointer.trail,
+  }
 
   <TilePicture
     id="tile"
@@ -34,7 +40,13 @@ view WorkingTile() {
     role="img"
     aria-label="A clay tile that reads {bench.face.word()}"
     tabindex="0"
+    class.workable={not bench.is_finished}
     on.keydown.enter={bench.cut()}
+    on.pointerdown={pointer.down(event)}
+    on.pointermove={pointer.move(event)}
+    on.pointerup={pointer.up(event)}
+    on.pointercancel={pointer.cancel()}
+    on.pointerleave={pointer.leave()}
   />
 }
 
