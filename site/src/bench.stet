@@ -22,6 +22,13 @@ fn scratches_outside(letter: Letter) -> Face {
   outside
 }
 
+// A sketch belongs to one word. That can change in another tab, as well as in this one.
+task clear_old_sketch {
+  restart on @face
+
+  rub_out()
+}
+
 pub fn write(letter: Letter) {
   @misfit = if @sketch.write(letter, @face) { none } else { letter }
 }
@@ -51,7 +58,4 @@ pub fn rub_out() {
   @sketch = Sketch.blank(@face)
 }
 
-pub fn cut() {
-  if not studio.cut(@sketch.over(@face)) { return }
-  rub_out()
-}
+pub fn cut() { _ = studio.cut(@sketch.over(@face)) }

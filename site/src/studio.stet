@@ -1,13 +1,18 @@
-// The tile that's being worked on.
+// The player's tiles, and which of them is on the bench.
+import storage
 import ./face { Face }
-import ./lexicon
-import ./tile { Tile }
+import ./progress { Progress }
+import ./puzzles
 
-pub var tile = first_tile()
+pub var shelf = puzzles.all()
 
-fn first_tile() -> Tile {
-  first = Face.parse(".FOX.") else panic("that's a pattern")
-  Tile.start(first, Frozen.of(lexicon.listed_faces())) else panic("FOX is listed")
+live saved = storage.slot("progress", Progress {})
+
+pub live puzzle = @shelf[0]
+pub live tile = @saved.value.tile(@puzzle)
+
+// Returns false if the cut is refused.
+pub fn cut(next: Face) -> Bool {
+  chosen = @puzzle
+  @saved.change(it => it.cut(chosen, next))
 }
-
-pub fn cut(next: Face) -> Bool { @tile.cut(next) }

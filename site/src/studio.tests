@@ -1,0 +1,29 @@
+import test_tabs { open_blank_tab, open_tab }
+import ./player { advice, cut_all, press_all, reading }
+
+with test_tabs
+
+test "reloading doesn't take a scratch back" {
+  tab = open_tab("/")
+  cut_all(tab, ".POX.")
+  tab.reload()
+  expect reading(tab) == "POX"
+}
+
+test "two tabs cut the same tile, and a sketch for a word that has gone is dropped" {
+  (first, second) = (open_tab("/"), open_tab("/"))
+  press_all(second, "f o x y")
+  cut_all(first, ".POX.")
+  expect reading(second) == "POX" and second.is_disabled("Rub out")
+  cut_all(second, ".BOX.")
+  expect reading(first) == "BOX"
+}
+
+test "the game goes on when storage is unreadable or full" {
+  tab = open_blank_tab()
+  tab.store(:local, "progress", "not JSON")
+  tab.visit("/")
+  tab.set_storage_full(true)
+  cut_all(tab, ".POX. .BOX.")
+  expect reading(tab) == "BOX"
+}
