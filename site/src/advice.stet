@@ -19,7 +19,22 @@ fn guidance() -> Text {
 }
 
 fn prompt() -> Text {
-  "Pencil in a word that keeps every stroke of {bench.face.word()}."
+  if studio.reachable < studio.puzzle.target() {
+    "There was a longer way, but this tile can still reach {studio.reachable} words."
+  } else if studio.puzzle.number == 1 and studio.tile.history.size == 1 {
+    "One more stroke turns this F into a P. Draw it from dot to dot, or pick P below."
+  } else {
+    "Add strokes to {bench.face.word()}, or letters beside it, to make another word."
+  }
 }
 
-fn closing() -> Text { "No word can follow {studio.tile.face().word()}." }
+fn closing() -> Text {
+  (made, target) = (studio.tile.history.size, studio.puzzle.target())
+  outcome = if made == target {
+    "You found a longest chain!"
+  } else {
+    "You made {made} of {target}."
+  }
+
+  "No word can follow {bench.face.word()}. {outcome}"
+}

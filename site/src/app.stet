@@ -1,5 +1,6 @@
 // One More Scratch: turn one word into another by scratching more strokes into a clay tile.
 import ./keys
+import ./views/readings { Readings }
 import ./views/workbench { Workbench }
 
 view Page() {
@@ -12,6 +13,7 @@ view Page() {
     </header>
     <main>
       <Workbench/>
+      <Readings/>
     </main>
   </div>
 }

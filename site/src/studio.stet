@@ -11,6 +11,9 @@ live saved = storage.slot("progress", Progress {})
 pub live puzzle = @shelf[0]
 pub live tile = @saved.value.tile(@puzzle)
 
+// The most words that the tile can end up with, after the cuts that it has had.
+pub live reachable = @tile.history.size + @tile.best_ending().size - 1
+
 // Returns false if the cut is refused.
 pub fn cut(next: Face) -> Bool {
   chosen = @puzzle

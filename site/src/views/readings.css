@@ -1,0 +1,72 @@
+aside {
+  display: grid;
+  align-content: start;
+  gap: 0.5rem;
+}
+
+h2 {
+  margin: 0;
+  font-size: 1.3rem;
+  line-height: 1;
+}
+
+h2 strong {
+  color: var(--ember);
+  font-size: 2.6rem;
+  font-weight: 500;
+}
+
+p {
+  margin: 0;
+  color: var(--faded);
+}
+
+ol {
+  display: grid;
+  gap: 4px;
+  margin: 0.3rem 0;
+  padding: 0;
+  counter-reset: reading;
+}
+
+li {
+  display: flex;
+  align-items: center;
+  height: 2.5rem;
+  margin: 0;
+  padding-inline: 0.7rem;
+  border: 1px solid transparent;
+  border-radius: 7px;
+  background: var(--board);
+  counter-increment: reading;
+}
+
+li::before {
+  content: counter(reading);
+  flex: 0 0 1.4rem;
+  color: var(--faded);
+  font-size: 0.8rem;
+}
+
+.open {
+  border: 1px dashed rgb(255 236 210 / 0.25);
+  background: none;
+}
+
+.lost {
+  background: none;
+  color: var(--faded);
+  font-style: italic;
+}
+
+.face {
+  --glyph-height: 1.6rem;
+  display: flex;
+  gap: 3px;
+}
+
+.word {
+  margin-inline-start: auto;
+  font: 1rem var(--font-heading);
+  letter-spacing: 0.08em;
+}

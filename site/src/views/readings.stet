@@ -1,0 +1,36 @@
+// The words that the tile has been, with a place for each one that its target still wants.
+import ../face { Face }
+import ../studio
+import ./glyph_icon { GlyphIcon }
+
+pub view Readings() {
+  live history = studio.tile.history
+  live target = studio.puzzle.target()
+
+  <aside aria-label="Readings">
+    <h2><strong>{@history.size}</strong>" of {@target} words"</h2>
+    <p>"The longest chain from {@history[0].word()} has {@target}."</p>
+    <ol id="readings">
+      for i in 0..@history.size {
+        <li class="made"><Reading chain={@history} index={i}/></li>
+      }
+      for i in @history.size..@target {
+        if i < studio.reachable {
+          <li class="open"><span class="sr-only">"still to find"</span></li>
+        } else {
+          <li class="lost">"out of reach"</li>
+        }
+      }
+    </ol>
+  </aside>
+}
+
+// One word of a chain, with the strokes that it added picked out.
+view Reading(chain: [Face], index: Int) {
+  <span class="face">
+    for space, glyph in chain[index].glyphs key space {
+      <GlyphIcon glyph={glyph} earlier={chain[max(index - 1, 0)].glyphs[space]}/>
+    }
+  </span>
+  <span class="word">{chain[index].word()}</span>
+}

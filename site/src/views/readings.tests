@@ -1,0 +1,26 @@
+import test_tabs { css, open_tab }
+import ../player { advice, cut_all }
+
+with test_tabs
+
+test "each word is counted and listed, up to the target" {
+  tab = open_tab("/")
+  cut_all(tab, ".POX.")
+  expect tab.texts(css("aside h2")) == ["2 of 4 words"]
+  expect tab.is_visible("The longest chain from FOX has 4.")
+  expect tab.texts(css("#readings li")) == ["FOX", "POX", "still to find", "still to find"]
+  expect tab.attribute(css("#readings li:nth-child(2) svg:nth-child(2) .added"), "d")
+    == "M12 0L6 10"
+  cut_all(tab, ".BOX. .BOXY")
+  expect tab.texts(css("#readings li")) == ["FOX", "POX", "BOX", "BOXY"]
+  expect advice(tab) == "No word can follow BOXY. You found a longest chain!"
+}
+
+test "a cut that skips a word says what can still be reached" {
+  tab = open_tab("/")
+  cut_all(tab, ".BOX.")
+  expect tab.texts(css("#readings li")) == ["FOX", "BOX", "still to find", "out of reach"]
+  expect advice(tab) == "There was a longer way, but this tile can still reach 3 words."
+  cut_all(tab, ".BOXY")
+  expect advice(tab) == "No word can follow BOXY. You made 3 of 4."
+}
