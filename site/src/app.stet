@@ -1,10 +1,12 @@
 // One More Scratch: turn one word into another by scratching more strokes into a clay tile.
+import widgets/dialog
 import ./keys
 import ./views/readings { Readings }
+import ./views/shelf { Shelf }
 import ./views/workbench { Workbench }
 
 view Page() {
-  <div class="workshop dark" on.keydown={keys.press(event)}>
+  <div id="top" class="workshop dark" on.keydown={keys.press(event)}>
     <header>
       <hgroup>
         <h1>"One More Scratch"</h1>
@@ -15,5 +17,7 @@ view Page() {
       <Workbench/>
       <Readings/>
     </main>
+    <Shelf/>
+    <dialog.ConfirmDialog/>
   </div>
 }

@@ -18,14 +18,19 @@ pub fn Progress.best_tile(self, puzzle: Puzzle) -> Tile? {
   if tile.is_finished() { tile } else { none }
 }
 
+pub fn Progress.is_mastered(self, puzzle: Puzzle) -> Bool { @record(puzzle) == puzzle.target() }
+
+fn Progress.record(self, puzzle: Puzzle) -> Int {
+  @best_tile(puzzle).map(best => best.history.size) else 0
+}
+
 // Returns false if the cut is refused.
 pub fn Progress.cut(edit self, puzzle: Puzzle, next: Face) -> Bool {
   var tile = @tile(puzzle)
   if not tile.cut(next) { return false }
 
   patterns = tile.history[1..].map(face => face.pattern())
-  record = @best_tile(puzzle).map(best => best.history.size) else 0
-  if tile.is_finished() and tile.history.size >= record { @best[puzzle.start] = patterns }
+  if tile.is_finished() and tile.history.size >= @record(puzzle) { @best[puzzle.start] = patterns }
   @working[puzzle.start] = patterns
   true
 }

@@ -2,20 +2,32 @@
 import storage
 import ./face { Face }
 import ./progress { Progress }
-import ./puzzles
+import ./puzzles { Puzzle }
 
 pub var shelf = puzzles.all()
 
 live saved = storage.slot("progress", Progress {})
+live chosen = storage.slot<Text>("chosen", "")
 
-pub live puzzle = @shelf[0]
-pub live tile = @saved.value.tile(@puzzle)
+pub live progress = @saved.value
+pub live puzzle = @shelf.first_where(it => it.start == @chosen.value) else @shelf[0]
+pub live tile = @progress.tile(@puzzle)
 
 // The most words that the tile can end up with, after the cuts that it has had.
 pub live reachable = @tile.history.size + @tile.best_ending().size - 1
 
 // Returns false if the cut is refused.
 pub fn cut(next: Face) -> Bool {
-  chosen = @puzzle
-  @saved.change(it => it.cut(chosen, next))
+  current = @puzzle
+  @saved.change(it => it.cut(current, next))
 }
+
+pub fn start_afresh() {
+  current = @puzzle
+  @saved.change(it => it.start_afresh(current))
+}
+
+pub fn choose(choice: Puzzle) { @chosen.set(choice.start) }
+
+// Puzzles are numbered from one, so each one's number is the position of the next.
+pub fn choose_next() { choose(@shelf[@puzzle.number % @shelf.size]) }

@@ -1,4 +1,6 @@
 // The words that the tile has been, with a place for each one that its target still wants.
+import icons { Icon }
+import widgets/dialog
 import ../face { Face }
 import ../studio
 import ./glyph_icon { GlyphIcon }
@@ -22,7 +24,28 @@ pub view Readings() {
         }
       }
     </ol>
+    <button disabled={@history.size == 1} on.click={start_afresh()}>
+      <Icon name={icons.square_plus}/>"Start a fresh tile"
+    </button>
   </aside>
+}
+
+action start_afresh() {
+  skip if running
+
+  if not studio.tile.is_finished() {
+    detail = "You'll begin again from {studio.tile.history[0].word()}, on new clay."
+    is_sure = await dialog.confirm(
+      "Scrap this tile?",
+      detail: detail,
+      accept: "Scrap it",
+      decline: "Keep it",
+    )
+    if not is_sure { return }
+  }
+
+  studio.start_afresh()
+  Window.focus("tile")
 }
 
 // One word of a chain, with the strokes that it added picked out.

@@ -4,6 +4,7 @@ import ../advice
 import ../bench
 import ../pointer
 import ../scene { Guides, Scene }
+import ../studio
 import ./rack { Rack }
 import ./tile_picture { TilePicture }
 
@@ -14,7 +15,7 @@ pub view Workbench() {
     <div class="tools" on.click={if event.click_count > 0 { Window.focus("tile") }}>
       <div class="toolbar">
         <p id="advice" role="status">{advice.sentence}</p>
-        if not bench.is_finished { <CuttingButtons/> }
+        if bench.is_finished { <FinishedButtons/> } else { <CuttingButtons/> }
       </div>
       if not bench.is_finished { <Rack/> }
     </div>
@@ -32,7 +33,7 @@ view WorkingTile() {
   <TilePicture
     id="tile"
     scene={Scene {
-      seed: 0,
+      seed: studio.puzzle.number,
       face: bench.face,
       guides: if bench.is_finished { none } else { @guides },
     }}
@@ -48,6 +49,12 @@ view WorkingTile() {
     on.pointercancel={pointer.cancel()}
     on.pointerleave={pointer.leave()}
   />
+}
+
+view FinishedButtons() {
+  <div class="buttons">
+    <button class="primary" on.click={studio.choose_next()}>"Next tile"</button>
+  </div>
 }
 
 view CuttingButtons() {

@@ -1,0 +1,50 @@
+import test_tabs { css, open_tab }
+import ../player { cut_all, reading }
+
+with test_tabs
+
+test "each tile keeps its own scratches, and the chosen one is remembered" {
+  tab = open_tab("/")
+  cut_all(tab, ".POX.")
+  tab.press("b")
+  tab.click("AFT 1 of 5")
+  expect reading(tab) == "AFT" and tab.is_disabled("Rub out")
+  cut_all(tab, "..APT ..ART")
+  tab.reload()
+  expect reading(tab) == "ART"
+  expect tab.texts(css("#shelf li"))[..3] == ["FOX 2 of 4", "AFT 3 of 5", "OW 1 of 5"]
+  tab.click("FOX 2 of 4")
+  expect reading(tab) == "POX"
+}
+
+test "an unfinished tile is only scrapped after asking" {
+  tab = open_tab("/")
+  expect tab.is_disabled("Start a fresh tile")
+  cut_all(tab, ".POX.")
+  tab.click("Start a fresh tile")
+  tab.click("Keep it")
+  expect reading(tab) == "POX"
+  tab.click("Start a fresh tile")
+  tab.click("Scrap it")
+  expect reading(tab) == "FOX"
+}
+
+test "the shelf keeps the best finished tile through a worse try" {
+  tab = open_tab("/")
+  cut_all(tab, "EPOXY")
+  expect tab.is_visible("0 of 18 tiles have their longest chain")
+  for attempt in [".POX. .BOX. .BOXY", "PROXY"] {
+    tab.click("Start a fresh tile")
+    cut_all(tab, attempt)
+    expect tab.is_visible("FOX 4 of 4") and tab.is_visible("1 of 18 tiles have their longest chain")
+  }
+}
+
+test "the last tile can be played to its target, and the first comes after it" {
+  tab = open_tab("/")
+  tab.click("IF 1 of 11")
+  cut_all(tab, ".LIP. .LAP. .CAP. .CAR. .EAR. FEAR. PEAR. REAR. BEAR. BEARD")
+  expect tab.texts(css("aside h2")) == ["11 of 11 words"]
+  tab.click("Next tile")
+  expect reading(tab) == "FOX"
+}
