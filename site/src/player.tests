@@ -34,6 +34,10 @@ pub fn surface_at(tab: BrowserTab, point: (F64, F64)) -> Surface {
   if color.r > 220 { :warning } else { :clay }
 }
 
+// The left bird's eye, and the veins of the upper leaves on a vine of four.
+pub const eye_of_bird = (344.0, 87.0)
+pub const leaf_veins = [(179.0, 486.0), (381.0, 478.0), (583.0, 472.0), (785.0, 479.0)]
+
 // Points in the second space, where FOX has its F. They keep clear of its dots.
 pub const top_of_f = (302.0, 218.0)
 pub const foot_of_e = (302.0, 402.0)

@@ -1,14 +1,26 @@
 // All that a picture of a tile shows at one moment.
 import ./face { Face, Scratch }
 import ./point { Point }
+import ./puzzles { Puzzle }
 import ./sketch { Sketch }
+import ./tile { Tile }
 
 pub data Scene {
   // This makes each tile's edges and specks its own.
   seed: Int,
-  face: Face,
+  target: Int,
+  // The words so far. The last is the one that shows.
+  history: List<Face>,
   guides: Guides? = none,
 }
+
+pub fn Scene.of(puzzle: Puzzle, tile: Tile) -> Scene {
+  Scene { seed: puzzle.number, target: puzzle.target(), history: tile.history }
+}
+
+pub fn Scene.face(self) -> Face { @history[@history.size - 1] }
+
+pub fn Scene.word_count(self) -> Int { @history.size }
 
 // What's drawn on a tile while its next word is being worked out.
 pub data Guides { sketch: Sketch, clashes: Face, hovered: Scratch?, trail: List<Point> }

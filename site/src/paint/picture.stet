@@ -3,6 +3,7 @@ import browser
 import ../layout
 import ../scene { Scene }
 import ./groove { Groove }
+import ./ornament
 import ./pencil
 import ./slab
 
@@ -14,7 +15,8 @@ pub fn paint(canvas: HTMLCanvasElement, scene: Scene) {
   pen.clear_rect(0, 0, layout.width, layout.height)
 
   slab.paint(pen, scene.seed)
+  ornament.paint(pen, scene)
   if scene.guides is some(guides) { pencil.paint_under_scratches(pen, guides) }
-  groove.paint(pen, scene.face.scratches().map(Groove.of))
+  groove.paint(pen, scene.face().scratches().map(Groove.of))
   if scene.guides is some(guides) { pencil.paint_over_scratches(pen, guides) }
 }

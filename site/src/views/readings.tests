@@ -1,5 +1,5 @@
 import test_tabs { css, open_tab }
-import ../player { advice, cut_all }
+import ../player { advice, cut_all, surface_at }
 
 with test_tabs
 
@@ -14,6 +14,15 @@ test "each word is counted and listed, up to the target" {
   cut_all(tab, ".BOX. .BOXY")
   expect tab.texts(css("#readings li")) == ["FOX", "POX", "BOX", "BOXY"]
   expect advice(tab) == "No word can follow BOXY. You found a longest chain!"
+}
+
+test "the vine gains leaves with each word, and the birds come with the last" {
+  tab = open_tab("/")
+  cut_all(tab, ".POX. .BOX.")
+  expect player.leaf_veins.map(vein => surface_at(tab, vein)) == [:clay, :clay, :clay, :slip]
+  expect surface_at(tab, player.eye_of_bird) == :slip
+  cut_all(tab, ".BOXY")
+  expect surface_at(tab, player.eye_of_bird) == :clay
 }
 
 test "a cut that skips a word says what can still be reached" {

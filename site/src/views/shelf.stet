@@ -31,11 +31,7 @@ view ShelvedTile(puzzle: Puzzle) {
       Window.focus("tile")
     }
   >
-    <TilePicture
-      scene={Scene { seed: puzzle.number, face: @tile.face() }}
-      pixels={400}
-      aria-hidden="true"
-    />
+    <TilePicture scene={Scene.of(puzzle, @tile)} pixels={400} aria-hidden="true"/>
     <span>
       "{@tile.history[0].word()} "<small>"{@tile.history.size} of {puzzle.target()}"</small>
     </span>

@@ -33,8 +33,7 @@ view WorkingTile() {
   <TilePicture
     id="tile"
     scene={Scene {
-      seed: studio.puzzle.number,
-      face: bench.face,
+      ..Scene.of(studio.puzzle, studio.tile),
       guides: if bench.is_finished { none } else { @guides },
     }}
     pixels={1600}
