@@ -72,6 +72,11 @@ main {
   }
 }
 
+button svg:not(.glyph) {
+  width: 1.1rem;
+  height: 1.1rem;
+}
+
 .glyph {
   width: auto;
   height: var(--glyph-height, 1.8rem);

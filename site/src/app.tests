@@ -1,4 +1,4 @@
-import test_tabs { css, open_tab }
+import test_tabs { css, open_tab, wait }
 import ./player { advice, cut_all, press_all, reading, surface_at }
 
 with test_tabs
@@ -10,6 +10,7 @@ test "a letter is pencilled first, and shows the clay once it's cut" {
   tab.click("P")
   expect reading(tab) == "FOX" and surface_at(tab, player.bowl_of_p) == :pencil
   tab.click("Cut POX")
+  wait(1s)
   expect reading(tab) == "POX" and surface_at(tab, player.bowl_of_p) == :clay
   expect surface_at(tab, player.foot_of_e) == :slip
 }

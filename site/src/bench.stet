@@ -1,6 +1,7 @@
 // What the player is doing to the tile. None of it is saved until a word is cut.
 import ./alphabet { Letter }
 import ./face { Face, Scratch }
+import ./playback
 import ./sketch { Sketch }
 import ./studio
 
@@ -58,4 +59,6 @@ pub fn rub_out() {
   @sketch = Sketch.blank(@face)
 }
 
-pub fn cut() { _ = studio.cut(@sketch.over(@face)) }
+pub fn cut() {
+  if studio.cut(@sketch.over(@face)) { playback.show_cut() }
+}

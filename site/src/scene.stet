@@ -4,6 +4,7 @@ import ./point { Point }
 import ./puzzles { Puzzle }
 import ./sketch { Sketch }
 import ./tile { Tile }
+import ./timeline { Frame }
 
 pub data Scene {
   // This makes each tile's edges and specks its own.
@@ -11,11 +12,18 @@ pub data Scene {
   target: Int,
   // The words so far. The last is the one that shows.
   history: List<Face>,
+  // How much of the last word has been cut.
+  cut_share: F64 = 1.0,
   guides: Guides? = none,
 }
 
 pub fn Scene.of(puzzle: Puzzle, tile: Tile) -> Scene {
   Scene { seed: puzzle.number, target: puzzle.target(), history: tile.history }
+}
+
+// The same tile at an earlier moment.
+pub fn Scene.at(self, frame: Frame) -> Scene {
+  Scene { ..self, history: @history[..frame.word_count], cut_share: frame.cut_share }
 }
 
 pub fn Scene.face(self) -> Face { @history[@history.size - 1] }

@@ -14,6 +14,11 @@ pub fn Groove.of(scratch: Scratch) -> Groove {
   Groove { points: brush.curve(line.from, line.at(0.5) + bow, line.to, steps: 20), width: 15.0 }
 }
 
+// The first part of a groove, which has at least its first point.
+pub fn Groove.partly(self, share: F64) -> Groove {
+  Groove { ..self, points: @points[..(share * F64(@points.size)).to_int_clamped(1, @points.size)] }
+}
+
 // Each layer is painted for all of the grooves before the next, so that they join where they meet.
 // The light comes from the upper left.
 pub fn paint(pen: Pen, grooves: [Groove]) {

@@ -2,7 +2,7 @@
 import browser
 import ../layout
 import ../scene { Scene }
-import ./groove { Groove }
+import ./lettering
 import ./ornament
 import ./pencil
 import ./slab
@@ -17,6 +17,6 @@ pub fn paint(canvas: HTMLCanvasElement, scene: Scene) {
   slab.paint(pen, scene.seed)
   ornament.paint(pen, scene)
   if scene.guides is some(guides) { pencil.paint_under_scratches(pen, guides) }
-  groove.paint(pen, scene.face().scratches().map(Groove.of))
+  lettering.paint(pen, scene)
   if scene.guides is some(guides) { pencil.paint_over_scratches(pen, guides) }
 }

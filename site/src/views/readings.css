@@ -48,6 +48,21 @@ li::before {
   font-size: 0.8rem;
 }
 
+li button {
+  display: flex;
+  flex: 1;
+  align-items: center;
+  height: 100%;
+}
+
+li:has(button:hover) {
+  background: var(--edge);
+}
+
+li:has([aria-current="true"]) {
+  border-color: var(--ember);
+}
+
 .open {
   border: 1px dashed rgb(255 236 210 / 0.25);
   background: none;

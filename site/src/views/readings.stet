@@ -2,6 +2,8 @@
 import icons { Icon }
 import widgets/dialog
 import ../face { Face }
+import ../bench
+import ../playback
 import ../studio
 import ./glyph_icon { GlyphIcon }
 
@@ -14,7 +16,19 @@ pub view Readings() {
     <p>"The longest chain from {@history[0].word()} has {@target}."</p>
     <ol id="readings">
       for i in 0..@history.size {
-        <li class="made"><Reading chain={@history} index={i}/></li>
+        <li>
+          if bench.is_finished {
+            <button
+              class="plain"
+              aria-current={playback.frame.word_count == i + 1}
+              on.click={playback.hold(i + 1)}
+            >
+              <Reading chain={@history} index={i}/>
+            </button>
+          } else {
+            <Reading chain={@history} index={i}/>
+          }
+        </li>
       }
       for i in @history.size..@target {
         if i < studio.reachable {
@@ -33,7 +47,7 @@ pub view Readings() {
 action start_afresh() {
   skip if running
 
-  if not studio.tile.is_finished() {
+  if not bench.is_finished {
     detail = "You'll begin again from {studio.tile.history[0].word()}, on new clay."
     is_sure = await dialog.confirm(
       "Scrap this tile?",

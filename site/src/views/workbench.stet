@@ -2,6 +2,7 @@
 import icons { Icon }
 import ../advice
 import ../bench
+import ../playback
 import ../pointer
 import ../scene { Guides, Scene }
 import ../studio
@@ -30,15 +31,17 @@ view WorkingTile() {
     trail: pointer.trail,
   }
 
+  live scene = Scene {
+    ..Scene.of(studio.puzzle, studio.tile).at(playback.frame),
+    guides: if bench.is_finished { none } else { @guides },
+  }
+
   <TilePicture
     id="tile"
-    scene={Scene {
-      ..Scene.of(studio.puzzle, studio.tile),
-      guides: if bench.is_finished { none } else { @guides },
-    }}
+    scene={@scene}
     pixels={1600}
     role="img"
-    aria-label="A clay tile that reads {bench.face.word()}"
+    aria-label="A clay tile that reads {@scene.face().word()}"
     tabindex="0"
     class.workable={not bench.is_finished}
     on.keydown.enter={bench.cut()}
@@ -52,6 +55,7 @@ view WorkingTile() {
 
 view FinishedButtons() {
   <div class="buttons">
+    <button class="ghost" on.click={playback.replay()}><Icon name={icons.play}/>"Replay"</button>
     <button class="primary" on.click={studio.choose_next()}>"Next tile"</button>
   </div>
 }

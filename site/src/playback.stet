@@ -1,0 +1,63 @@
+// Plays the cutting of a word, and the replay of a finished tile. It only changes what's shown.
+import ./face { Face }
+import ./studio
+import ./timeline { Frame }
+
+// A frame is kept with the history that it belongs to, so that it's never shown on another tile.
+data Showing { history: List<Face>, frame: Frame }
+
+type Reel = cutting | replaying
+
+var showing: Showing? = none
+
+pub live frame = if @showing is some(showing) and showing.history == studio.tile.history {
+  showing.frame
+} else {
+  Frame { word_count: studio.tile.history.size }
+}
+
+pub fn show_cut() {
+  if studio.tile.is_finished() { play([:cutting, :replaying]) } else { play([:cutting]) }
+}
+
+pub fn replay() { play([:replaying]) }
+
+// Shows the tile as it was when it had been this many words.
+pub fn hold(word_count: Int) {
+  play.stop()
+  @showing = Showing { history: studio.tile.history, frame: Frame { word_count } }
+}
+
+task stop_when_the_tile_changes {
+  run while @showing is some(showing) and showing.history != studio.tile.history
+
+  play.stop()
+  @showing = none
+}
+
+action play(reels: List<Reel>) {
+  restart if running
+
+  history = copy studio.tile.history
+  for reel in reels {
+    var seconds = 0.0
+    var last_time: F64? = none
+    while frame_of(reel, history, seconds) is some(next) {
+      @showing = Showing { history, frame: next }
+      now = await Window.next_frame()
+
+      // A hidden tab gets no frames, so a long gap counts as a short one.
+      seconds += min(now - (last_time else now), 250.0) / 1000.0
+      last_time = now
+    }
+  }
+
+  @showing = none
+}
+
+fn frame_of(reel: Reel, history: [Face], seconds: F64) -> Frame? {
+  match reel {
+    :cutting => timeline.cutting(history, seconds)
+    :replaying => timeline.replaying(history, seconds)
+  }
+}

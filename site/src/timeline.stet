@@ -1,0 +1,38 @@
+// What shows at each moment, as a word is cut or a whole history is replayed.
+import ./face { Face, Scratch }
+
+const seconds_to_read = 0.8
+
+// The tile has the first `word_count` words, and `cut_share` of the last one's new strokes.
+pub data Frame { word_count: Int, cut_share: F64 = 1.0 }
+
+// The scratches that turned the word before the last into the last.
+pub fn newest_scratches(history: [Face]) -> List<Scratch> {
+  earlier = if history.size > 1 { history[history.size - 2] } else { Face {} }
+  history[history.size - 1].scratches_since(earlier)
+}
+
+fn seconds_to_cut(history: [Face]) -> F64 {
+  min(0.3 + 0.13 * F64(newest_scratches(history).size), 1.6)
+}
+
+// The last word being cut. It's none once that's over.
+pub fn cutting(history: [Face], seconds: F64) -> Frame? {
+  cut_share = seconds / seconds_to_cut(history)
+  if cut_share < 1.0 { Frame { word_count: history.size, cut_share } } else { none }
+}
+
+// Every word being cut in turn, from a blank tile, with a pause to read each.
+pub fn replaying(history: [Face], seconds: F64) -> Frame? {
+  var left = seconds
+  for word_count in 1..=history.size {
+    turn = seconds_to_cut(history[..word_count]) + seconds_to_read
+    if left < turn {
+      return cutting(history[..word_count], left) else Frame { word_count }
+    }
+
+    left -= turn
+  }
+
+  none
+}
