@@ -6,7 +6,7 @@ import ./timeline { Frame }
 // A frame is kept with the history that it belongs to, so that it's never shown on another tile.
 data Showing { history: List<Face>, frame: Frame }
 
-type Reel = cutting | replaying
+type Reel = cutting | firing | replaying
 
 var showing: Showing? = none
 
@@ -17,7 +17,7 @@ pub live frame = if @showing is some(showing) and showing.history == studio.tile
 }
 
 pub fn show_cut() {
-  if studio.tile.is_finished() { play([:cutting, :replaying]) } else { play([:cutting]) }
+  if studio.tile.is_finished() { play([:cutting, :firing, :replaying]) } else { play([:cutting]) }
 }
 
 pub fn replay() { play([:replaying]) }
@@ -58,6 +58,7 @@ action play(reels: List<Reel>) {
 fn frame_of(reel: Reel, history: [Face], seconds: F64) -> Frame? {
   match reel {
     :cutting => timeline.cutting(history, seconds)
+    :firing => timeline.firing(history, seconds)
     :replaying => timeline.replaying(history, seconds)
   }
 }

@@ -44,6 +44,16 @@ test "any word of a finished tile can be held, with only the strokes that it had
   expect reading(tab) == "BOXY"
 }
 
+test "the leaves turn green only when the tile is finished and fired" {
+  tab = open_game()
+  cut_all(tab, ".BOX.")
+  wait(4s)
+  expect surface_at(tab, player.blade_of_leaf) == :slip
+  cut_all(tab, ".BOXY")
+  wait(4s)
+  expect surface_at(tab, player.blade_of_leaf) == :green_glaze
+}
+
 test "leaving a tile ends its replay" {
   tab = open_game()
   cut_all(tab, ".POX. .BOX. .BOXY")

@@ -30,19 +30,21 @@ pub fn reading(tab: BrowserTab) -> Text {
   tab.name_of(css("#tile")).replace("A clay tile that reads ", "")
 }
 
-pub type Surface = slip | clay | pencil | warning
+pub type Surface = slip | clay | pencil | warning | green_glaze
 
 // What the canvas shows at a point, which is given in thousandths of the tile's width.
 pub fn surface_at(tab: BrowserTab, point: (F64, F64)) -> Surface {
   scale = tab.bounding_box(css("#tile")).width / 1000.0
   color = tab.color_at(css("#tile"), point.0 * scale, point.1 * scale)
+  if color.g > max(color.r, color.b) + 20 { return :green_glaze }
   if color.b > color.r + 30 { return :pencil }
   if color.g > 160 { return :slip }
   if color.r > 220 { :warning } else { :clay }
 }
 
-// The left bird's eye, and the veins of the upper leaves on a vine of four.
+// The left bird's eye, the first leaf, and the veins of the upper leaves on a vine of four.
 pub const eye_of_bird = (344.0, 87.0)
+pub const blade_of_leaf = (199.0, 470.0)
 pub const leaf_veins = [(179.0, 486.0), (381.0, 478.0), (583.0, 472.0), (785.0, 479.0)]
 
 // Points in the second space, where FOX has its F. They keep clear of its dots.

@@ -14,16 +14,24 @@ pub data Scene {
   history: List<Face>,
   // How much of the last word has been cut.
   cut_share: F64 = 1.0,
+  // This is 0 for raw clay, and rises to 1 in the kiln.
+  fired: F64,
   guides: Guides? = none,
 }
 
 pub fn Scene.of(puzzle: Puzzle, tile: Tile) -> Scene {
-  Scene { seed: puzzle.number, target: puzzle.target(), history: tile.history }
+  fired = if tile.is_finished() { 1.0 } else { 0.0 }
+  Scene { seed: puzzle.number, target: puzzle.target(), history: tile.history, fired }
 }
 
 // The same tile at an earlier moment.
 pub fn Scene.at(self, frame: Frame) -> Scene {
-  Scene { ..self, history: @history[..frame.word_count], cut_share: frame.cut_share }
+  Scene {
+    ..self,
+    history: @history[..frame.word_count],
+    cut_share: frame.cut_share,
+    fired: min(@fired, frame.fired),
+  }
 }
 
 pub fn Scene.face(self) -> Face { @history[@history.size - 1] }

@@ -1,10 +1,12 @@
-// What shows at each moment, as a word is cut or a whole history is replayed.
+// What shows at each moment, as a word is cut, a tile is fired or a whole history is replayed.
 import ./face { Face, Scratch }
 
 const seconds_to_read = 0.8
+const seconds_to_fire = 2.0
 
-// The tile has the first `word_count` words, and `cut_share` of the last one's new strokes.
-pub data Frame { word_count: Int, cut_share: F64 = 1.0 }
+// The tile has the first `word_count` words, and `cut_share` of the last one's new strokes. If it's
+// finished, `fired` is how much of its firing is over.
+pub data Frame { word_count: Int, cut_share: F64 = 1.0, fired: F64 = 1.0 }
 
 // The scratches that turned the word before the last into the last.
 pub fn newest_scratches(history: [Face]) -> List<Scratch> {
@@ -19,16 +21,22 @@ fn seconds_to_cut(history: [Face]) -> F64 {
 // The last word being cut. It's none once that's over.
 pub fn cutting(history: [Face], seconds: F64) -> Frame? {
   cut_share = seconds / seconds_to_cut(history)
-  if cut_share < 1.0 { Frame { word_count: history.size, cut_share } } else { none }
+  if cut_share < 1.0 { Frame { word_count: history.size, cut_share, fired: 0.0 } } else { none }
+}
+
+pub fn firing(history: [Face], seconds: F64) -> Frame? {
+  fired = seconds / seconds_to_fire
+  if fired < 1.0 { Frame { word_count: history.size, fired } } else { none }
 }
 
 // Every word being cut in turn, from a blank tile, with a pause to read each.
 pub fn replaying(history: [Face], seconds: F64) -> Frame? {
   var left = seconds
   for word_count in 1..=history.size {
-    turn = seconds_to_cut(history[..word_count]) + seconds_to_read
+    cutting_time = seconds_to_cut(history[..word_count])
+    turn = cutting_time + seconds_to_read
     if left < turn {
-      return cutting(history[..word_count], left) else Frame { word_count }
+      return Frame { word_count, cut_share: min(left / cutting_time, 1.0) }
     }
 
     left -= turn

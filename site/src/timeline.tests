@@ -16,6 +16,6 @@ test "a replay starts blank, only ever adds to the tile, and rests on every word
 test "cutting a word leaves the earlier ones alone" {
   history = faces_of(".FOX. .POX.")
   expect newest_scratches(history) == [Scratch { space: 1, stroke: :northeast }]
-  expect cutting(history, 0.0) == Frame { word_count: 2, cut_share: 0.0 }
+  expect cutting(history, 0.0) == Frame { word_count: 2, cut_share: 0.0, fired: 0.0 }
   expect cutting(history, 0.5) is none
 }

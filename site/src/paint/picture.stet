@@ -2,6 +2,7 @@
 import browser
 import ../layout
 import ../scene { Scene }
+import ./glaze
 import ./lettering
 import ./ornament
 import ./pencil
@@ -19,4 +20,5 @@ pub fn paint(canvas: HTMLCanvasElement, scene: Scene) {
   if scene.guides is some(guides) { pencil.paint_under_scratches(pen, guides) }
   lettering.paint(pen, scene)
   if scene.guides is some(guides) { pencil.paint_over_scratches(pen, guides) }
+  if scene.fired > 0.0 { glaze.paint(pen, scene) }
 }

@@ -9,9 +9,9 @@ const corner_radius = 30.0
 
 pub fn paint(pen: Pen, seed: Int) {
   brush.fill(pen, outline(3.0, 1.5, seed).map(point => point + Point(0.0, 1.0)), "#45231a")
-  brush.fill(pen, outline(6.0, 1.5, seed).map(point => point - Point(0.0, 3.0)), "#8a4a33")
+  brush.fill(pen, on_top(outline(6.0, 1.5, seed)), "#8a4a33")
 
-  coat = outline(15.0, 3.5, seed + 1).map(point => point - Point(0.0, 3.0))
+  coat = on_top(outline(15.0, 3.5, seed + 1))
   brush.line(pen, coat, 5.0, "rgb(236 224 200 / 0.35)")
   brush.fill(pen, coat, "#ece1ca")
 
@@ -21,6 +21,9 @@ pub fn paint(pen: Pen, seed: Int) {
   paint_specks(pen, seed + 3)
   pen.restore()
 }
+
+// The slab is seen a little from the front, so its top lies above its base.
+pub fn on_top(points: [Point]) -> List<Point> { points.map(point => point - Point(0.0, 3.0)) }
 
 // The slab's rounded edge, moved in by `inset`, and wandering by up to `wobble`.
 pub fn outline(inset: F64, wobble: F64, seed: Int) -> List<Point> {
