@@ -11,6 +11,8 @@ fn guidance() -> Text {
 
   match bench.verdict {
     :blank => prompt()
+    :unlisted(_) | :has_gap if bench.is_showing_hint =>
+      "That's part of a good next word. Can you finish it?"
     :not_a_letter(space) => "The marks in space {space + 1} aren't a letter yet."
     :has_gap => "A word can't have an empty space in it."
     :unlisted(word) => "{word} isn't in the word list."

@@ -67,3 +67,16 @@ test "a tile is finished only when no word can follow" {
   cut_all(tab, ".BOXY")
   expect advice(tab).starts_with("No word can follow BOXY.") and not tab.is_visible("Cut")
 }
+
+test "a hint gives one letter at a time, and clears away wrong pencil" {
+  tab = open_tab("/")
+  tab.click("TIE 1 of 5")
+  cut_all(tab, "..THE")
+  press_all(tab, "left x t a")
+  tab.click("Hint")
+  expect advice(tab) == "That's part of a good next word. Can you finish it?"
+  tab.click("Hint")
+  expect tab.is_enabled("Cut LITHE")
+  tab.click("Hint")
+  expect tab.is_enabled("Cut LITHE") and reading(tab) == "THE"
+}

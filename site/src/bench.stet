@@ -10,6 +10,10 @@ pub var sketch = Sketch.blank(studio.tile.face())
 // The letter that was just tried in the cursor's space, if it didn't fit.
 pub var misfit: Letter? = none
 
+// The pencil marks that the last hint left.
+var hinted: Face? = none
+
+pub live is_showing_hint = @hinted == @sketch.pencil
 pub live face = studio.tile.face()
 pub live is_finished = studio.tile.is_finished()
 pub live verdict = @sketch.verdict(studio.tile)
@@ -56,7 +60,15 @@ pub fn back_up() {
 
 pub fn rub_out() {
   @misfit = none
+  @hinted = none
   @sketch = Sketch.blank(@face)
+}
+
+pub fn hint() {
+  goal = studio.best_ending.get(1) else return
+  @misfit = none
+  @sketch.step_toward(goal, @face)
+  @hinted = @sketch.pencil
 }
 
 pub fn cut() {

@@ -1,5 +1,21 @@
+import ./sketch { Sketch }
+
 // These were worked out from the word files by a separate program, with another kind of search.
 test "each tile's target is the length of its longest chain" {
   expect all().map(puzzle => puzzle.target())
     == [4, 5, 5, 5, 5, 6, 6, 6, 6, 6, 7, 7, 7, 8, 8, 9, 10, 11]
+}
+
+test "following the hints reaches every tile's target" {
+  for puzzle in all() {
+    var tile = copy puzzle.fresh
+    while not tile.is_finished() {
+      goal = tile.best_ending()[1]
+      var sketch = Sketch {}
+      for _ in 0..5 { sketch.step_toward(goal, tile.face()) }
+      expect tile.cut(sketch.over(tile.face()))
+    }
+
+    expect tile.history.size == puzzle.target()
+  }
 }

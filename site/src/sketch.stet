@@ -57,6 +57,20 @@ pub fn Sketch.back_up(edit self) {
   @pencil.glyphs[@cursor] = Glyph {}
 }
 
+// Rubs out each space that doesn't match the goal, and pencils in one more of the goal's letters.
+pub fn Sketch.step_toward(edit self, goal: Face, cut: Face) {
+  var has_stepped = false
+  for space in 0..space_count {
+    wanted = goal.glyphs[space].minus(cut.glyphs[space])
+    if @pencil.glyphs[space] == wanted { continue }
+    @pencil.glyphs[space] = Glyph {}
+    if has_stepped or wanted.is_empty() { continue }
+    @pencil.glyphs[space] = wanted
+    @cursor = space
+    has_stepped = true
+  }
+}
+
 pub type Verdict = blank | not_a_letter(Space) | has_gap | unlisted(Text) | ready(Text)
 
 // Whether the sketch can be cut, and if it can't, why.

@@ -41,7 +41,19 @@ pub view Readings() {
     <button disabled={@history.size == 1} on.click={start_afresh()}>
       <Icon name={icons.square_plus}/>"Start a fresh tile"
     </button>
+    if bench.is_finished and @history.size < @target { <Solution key={studio.puzzle.number}/> }
   </aside>
+}
+
+view Solution() {
+  <details>
+    <summary>"Show a longest chain"</summary>
+    <ol id="solution">
+      for i in 0..studio.puzzle.target() {
+        <li><Reading chain={studio.puzzle.longest} index={i}/></li>
+      }
+    </ol>
+  </details>
 }
 
 action start_afresh() {

@@ -33,3 +33,12 @@ test "a cut that skips a word says what can still be reached" {
   cut_all(tab, ".BOXY")
   expect advice(tab) == "No word can follow BOXY. You made 3 of 4."
 }
+
+test "a longest chain is offered only once a tile has fallen short" {
+  tab = open_tab("/")
+  expect not tab.is_visible("Show a longest chain")
+  cut_all(tab, "EPOXY")
+  expect tab.texts(css("#solution li")).is_empty()
+  tab.click("Show a longest chain")
+  expect tab.texts(css("#solution li")) == ["FOX", "POX", "BOX", "BOXY"]
+}

@@ -13,7 +13,11 @@ pub view Workbench() {
   <section class="workbench" aria-label="Workbench">
     <WorkingTile/>
     // After a click on a tool, Enter should cut the word and not press that tool again.
-    <div class="tools" on.click={if event.click_count > 0 { Window.focus("tile") }}>
+    <div
+      class="tools"
+      role="presentation"
+      on.click={if event.click_count > 0 { Window.focus("tile") }}
+    >
       <div class="toolbar">
         <p id="advice" role="status">{advice.sentence}</p>
         if bench.is_finished { <FinishedButtons/> } else { <CuttingButtons/> }
@@ -62,6 +66,7 @@ view FinishedButtons() {
 
 view CuttingButtons() {
   <div class="buttons">
+    <button class="ghost" on.click={bench.hint()}><Icon name={icons.lightbulb}/>"Hint"</button>
     <button class="ghost" disabled={bench.verdict == :blank} on.click={bench.rub_out()}>
       <Icon name={icons.eraser}/>"Rub out"
     </button>
