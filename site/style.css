@@ -72,7 +72,7 @@ main {
   }
 }
 
-button svg:not(.glyph) {
+.workshop svg:not(.glyph) {
   width: 1.1rem;
   height: 1.1rem;
 }

@@ -1,23 +1,33 @@
 // One More Scratch: turn one word into another by scratching more strokes into a clay tile.
 import widgets/dialog
 import ./keys
+import icons { Icon }
+import ./views/help { Help }
 import ./views/readings { Readings }
 import ./views/shelf { Shelf }
 import ./views/workbench { Workbench }
 
 view Page() {
+  var shows_help = false
+
   <div id="top" class="workshop dark" on.keydown={keys.press(event)}>
     <header>
       <hgroup>
         <h1>"One More Scratch"</h1>
         <p>"Add strokes to make a new word. No scratch can be taken back."</p>
       </hgroup>
+      <div class="row">
+        <button class="ghost" aria-label="How to play" on.click={@shows_help = true}>
+          <Icon name={icons.circle_question_mark}/><span class="wide-only">"How to play"</span>
+        </button>
+      </div>
     </header>
     <main>
       <Workbench/>
       <Readings/>
     </main>
     <Shelf/>
+    if @shows_help { <Help on.close={@shows_help = false}/> }
     <dialog.ConfirmDialog/>
   </div>
 }

@@ -1,0 +1,31 @@
+.help {
+  width: min(40rem, 100vw - 1.5rem);
+  max-width: none;
+}
+
+header {
+  display: flex;
+  align-items: center;
+  justify-content: space-between;
+}
+
+h2 {
+  font-size: 1.5rem;
+}
+
+ul,
+ul li {
+  display: flex;
+  flex-wrap: wrap;
+  align-items: center;
+  gap: 5px;
+  padding: 0;
+}
+
+ul li {
+  --glyph-height: 1.6rem;
+  margin: 0;
+  padding: 0.4rem 0.6rem;
+  border-radius: 7px;
+  background: var(--board);
+}

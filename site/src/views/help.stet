@@ -1,0 +1,56 @@
+// The rules, and a chart of what each letter can become.
+import icons { Icon }
+import widgets/dialog
+import widgets/shortcuts
+import ../alphabet { Letter, letters_after }
+import ../keys
+import ./glyph_icon { GlyphIcon }
+
+pub view Help(on.close) {
+  <dialog.Dialog class="help" aria-label="How to play" on.close={on.close()}>
+    <header>
+      <h2>"How to play"</h2>
+      <button class="ghost icon" aria-label="Close" on.click={on.close()}>
+        <Icon name={icons.x}/>
+      </button>
+    </header>
+    <ol>
+      <li>
+        <strong>"Pencil in a new word. "</strong>
+        "It has to keep every stroke that's cut, in the same place. Drag from dot to dot, or choose "
+        "a space and then pick or type a letter."
+      </li>
+      <li>
+        <strong>"Cut it, "</strong>
+        "with the button or Enter. Pencil rubs out, but a scratch is there for good."
+      </li>
+      <li>
+        <strong>"Make as many words as you can. "</strong>
+        "When no listed word can follow, the tile is fired. Each word earns two leaves, and a "
+        "longest chain earns the birds."
+      </li>
+    </ol>
+    <h3>"What each letter can become"</h3>
+    <ul id="changes">
+      for letter in Letter.all { <Changes letter={letter}/> }
+    </ul>
+    <p class="muted">"The other letters can't change."</p>
+    <h3 class="wide-only">"Keys"</h3>
+    <shortcuts.Sheet class="wide-only" commands={keys.commands}/>
+  </dialog.Dialog>
+}
+
+view Changes(letter: Letter) {
+  live later = letters_after(letter.glyph())
+
+  if not @later.is_empty() {
+    names = @later.map(next => next.capital()).join(", ")
+    <li aria-label="{letter.capital()} can become {names}">
+      <GlyphIcon glyph={letter.glyph()} earlier={letter.glyph()}/>
+      <Icon name={icons.arrow_right}/>
+      for next in @later {
+        <GlyphIcon glyph={next.glyph()} earlier={letter.glyph()}/>
+      }
+    </li>
+  }
+}

@@ -1,0 +1,14 @@
+import test_tabs { css, open_tab, role }
+
+with test_tabs
+
+test "the help charts the letters, and keeps its keys from the tile" {
+  tab = open_tab("/")
+  tab.press("p")
+  tab.click("How to play")
+  expect tab.name_of(css("#changes li:nth-child(3)")) == "F can become A, B, E, P, R"
+  expect tab.count(css("#changes li")) == "CEFHIJKLOPRU".size and tab.count(role(:dialog)) == 1
+  tab.press("q")
+  tab.press("escape")
+  expect tab.count(role(:dialog)) == 0 and tab.is_enabled("Cut POX")
+}
