@@ -7,7 +7,6 @@
   --slip: #ece1ca;
   --clay: #3a1d14;
   --ember: #f0a070;
-  --pencil: #8fc0ee;
   --gold: #ecc766;
   --faded: #b3a595;
   --board: rgb(255 236 210 / 0.055);
@@ -21,6 +20,7 @@ body {
 
 h1,
 h2 {
+  font-family: var(--font-heading);
   font-weight: 500;
   letter-spacing: 0;
 }
@@ -29,24 +29,30 @@ h2 {
   display: grid;
   grid-template-columns: minmax(0, 1fr);
   gap: 1rem;
-  max-width: 72rem;
+
+  /* In a short window the page narrows, so that the tile and the rack both stay in view. */
+  max-width: clamp(60rem, 161dvh - 5rem, 72rem);
   margin-inline: auto;
   padding: 1rem clamp(0.6rem, 2.5vw, 1.5rem) 4rem;
   background: none;
   color: inherit;
 }
 
-.workshop > header,
-.workshop > header hgroup {
+.workshop > header {
+  display: grid;
+  grid-template-columns: 1fr auto;
+  align-items: start;
+}
+
+hgroup {
   display: flex;
   flex-wrap: wrap;
   align-items: baseline;
-  justify-content: space-between;
-  gap: 0.2rem 1rem;
+  gap: 0.1rem 1rem;
 }
 
 h1 {
-  font-size: 1.9rem;
+  font-size: clamp(1.5rem, 7vw, 1.9rem);
 }
 
 hgroup p {
@@ -67,25 +73,11 @@ main {
 }
 
 @media (width < 58rem) {
+  .workshop {
+    max-width: clamp(34rem, 161dvh - 24rem, 53rem);
+  }
+
   main {
     grid-template-columns: minmax(0, 1fr);
   }
-}
-
-.workshop svg:not(.glyph) {
-  width: 1.1rem;
-  height: 1.1rem;
-}
-
-.glyph {
-  width: auto;
-  height: var(--glyph-height, 1.8rem);
-  fill: none;
-  stroke: currentColor;
-  stroke-width: 1.9;
-  stroke-linecap: round;
-}
-
-.glyph .added {
-  stroke: var(--added, var(--ember));
 }

@@ -24,7 +24,7 @@ fn prompt() -> Text {
   if studio.reachable < studio.puzzle.target() {
     "There was a longer way, but this tile can still reach {studio.reachable} words."
   } else if studio.puzzle.number == 1 and studio.tile.history.size == 1 {
-    "One more stroke turns this F into a P. Draw it from dot to dot, or pick P below."
+    "One stroke turns this F into a P. Draw it on the tile, or pick P below."
   } else {
     "Add strokes to {bench.face.word()}, or letters beside it, to make another word."
   }

@@ -1,7 +1,7 @@
 // One More Scratch: turn one word into another by scratching more strokes into a clay tile.
+import icons { Icon }
 import widgets/dialog
 import ./keys
-import icons { Icon }
 import ./views/help { Help }
 import ./views/readings { Readings }
 import ./views/shelf { Shelf }

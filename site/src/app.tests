@@ -80,3 +80,12 @@ test "a hint gives one letter at a time, and clears away wrong pencil" {
   tab.click("Hint")
   expect tab.is_enabled("Cut LITHE") and reading(tab) == "THE"
 }
+
+test "the tile and the rack fit on a phone, and on a small laptop" {
+  (width, height) = each((360, 740), (1366, 660))
+  tab = open_tab("/")
+  tab.resize(width, height)
+  rack = tab.bounding_box(css(".rack"))
+  expect rack.y + rack.height <= F64(height)
+  expect not tab.overflows_horizontally(css("html"))
+}

@@ -1,4 +1,5 @@
 // Plays the cutting of a word, and the replay of a finished tile. It only changes what's shown.
+import ./display
 import ./face { Face }
 import ./studio
 import ./timeline { Frame }
@@ -43,7 +44,8 @@ action play(reels: List<Reel>) {
     var seconds = 0.0
     var last_time: F64? = none
     while frame_of(reel, history, seconds) is some(next) {
-      @showing = Showing { history, frame: next }
+      still = Frame { word_count: next.word_count }
+      @showing = Showing { history, frame: if display.prefers_stillness { still } else { next } }
       now = await Window.next_frame()
 
       // A hidden tab gets no frames, so a long gap counts as a short one.

@@ -32,6 +32,14 @@ test "strokes are cut one after another" {
   expect surface_at(tab, player.foot_of_e) == :clay
 }
 
+test "with reduced motion, a word's strokes appear all at once" {
+  tab = open_game()
+  tab.set_reduced_motion(true)
+  tab.reload()
+  cut_all(tab, ".BOX.")
+  expect surface_at(tab, player.foot_of_e) == :clay
+}
+
 test "any word of a finished tile can be held, with only the strokes that it had" {
   tab = open_game()
   cut_all(tab, ".POX. .BOX. .BOXY")

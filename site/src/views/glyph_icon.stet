@@ -2,7 +2,7 @@ import ../glyph { Glyph }
 
 // A small drawing of a glyph, which picks out the strokes that `earlier` doesn't have.
 pub view GlyphIcon(glyph: Glyph, earlier: Glyph) {
-  <svg class="glyph" viewBox="-2 -2 16 24" aria-hidden="true">
+  <svg viewBox="-2 -2 16 24" aria-hidden="true">
     <path class="added" d={path_of(glyph.minus(earlier))}/>
     <path class="kept" d={path_of(glyph.minus(glyph.minus(earlier)))}/>
   </svg>

@@ -13,6 +13,10 @@ h2 {
   font-size: 1.5rem;
 }
 
+ol li {
+  margin-block: 0.4rem;
+}
+
 ul,
 ul li {
   display: flex;

@@ -7,7 +7,7 @@
 
 .workbench :global(#tile) {
   border-radius: 4% / 6.4%;
-  outline: none;
+  outline-color: var(--edge);
   box-shadow: 0 1rem 1.6rem -0.7rem rgb(0 0 0 / 0.7);
 }
 
@@ -25,11 +25,11 @@
 
 #advice {
   display: flex;
-  flex: 100 1 17rem;
+  flex: 100 1 15rem;
   align-items: center;
   min-height: 3.2rem;
   margin: 0;
-  font: 1.15rem / 1.3 var(--font-heading);
+  font: 1.1rem / 1.3 var(--font-heading);
 }
 
 .buttons {
