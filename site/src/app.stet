@@ -2,6 +2,7 @@
 import icons { Icon }
 import widgets/dialog
 import ./keys
+import ./sound
 import ./views/help { Help }
 import ./views/readings { Readings }
 import ./views/shelf { Shelf }
@@ -17,6 +18,7 @@ view Page() {
         <p>"Add strokes to make a new word. No scratch can be taken back."</p>
       </hgroup>
       <div class="row">
+        <SoundButton/>
         <button class="ghost" aria-label="How to play" on.click={@shows_help = true}>
           <Icon name={icons.circle_question_mark}/><span class="wide-only">"How to play"</span>
         </button>
@@ -30,4 +32,12 @@ view Page() {
     if @shows_help { <Help on.close={@shows_help = false}/> }
     <dialog.ConfirmDialog/>
   </div>
+}
+
+view SoundButton() {
+  live label = if sound.is_on { "Turn sound off" } else { "Turn sound on" }
+
+  <button class="ghost icon" aria-label={@label} on.click={sound.toggle()}>
+    <Icon name={if sound.is_on { icons.volume_2 } else { icons.volume_x }}/>
+  </button>
 }

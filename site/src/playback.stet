@@ -1,8 +1,9 @@
 // Plays the cutting of a word, and the replay of a finished tile. It only changes what's shown.
 import ./display
 import ./face { Face }
+import ./sound
 import ./studio
-import ./timeline { Frame }
+import ./timeline { Frame, Needle }
 
 // A frame is kept with the history that it belongs to, so that it's never shown on another tile.
 data Showing { history: List<Face>, frame: Frame }
@@ -43,9 +44,12 @@ action play(reels: List<Reel>) {
   for reel in reels {
     var seconds = 0.0
     var last_time: F64? = none
+    var needle: Needle? = none
     while frame_of(reel, history, seconds) is some(next) {
       still = Frame { word_count: next.word_count }
       @showing = Showing { history, frame: if display.prefers_stillness { still } else { next } }
+      sound_move(needle, next.needle(history))
+      needle = next.needle(history)
       now = await Window.next_frame()
 
       // A hidden tab gets no frames, so a long gap counts as a short one.
@@ -55,6 +59,12 @@ action play(reels: List<Reel>) {
   }
 
   @showing = none
+}
+
+fn sound_move(from: Needle?, to: Needle?) {
+  needle = to else return
+  if from != to { sound.scrape() }
+  if from?.word_count != needle.word_count { sound.chime(needle.word_count) }
 }
 
 fn frame_of(reel: Reel, history: [Face], seconds: F64) -> Frame? {

@@ -14,6 +14,16 @@ pub fn newest_scratches(history: [Face]) -> List<Scratch> {
   history[history.size - 1].scratches_since(earlier)
 }
 
+// Which of a word's new strokes the needle is on.
+pub data Needle { word_count: Int, stroke_index: Int }
+
+pub fn Frame.needle(self, history: [Face]) -> Needle? {
+  if @cut_share >= 1.0 { return none }
+  count = newest_scratches(history[..@word_count]).size
+  stroke_index = (@cut_share * F64(count)).floor().to_int_clamped(0, count)
+  Needle { word_count: @word_count, stroke_index }
+}
+
 fn seconds_to_cut(history: [Face]) -> F64 {
   min(0.3 + 0.13 * F64(newest_scratches(history).size), 1.6)
 }

@@ -13,6 +13,13 @@ test "a replay starts blank, only ever adds to the tile, and rests on every word
   for word_count in 1..=4 { expect steps.count(step => step == (word_count, 1.0)) >= 7 }
 }
 
+test "the needle goes through a word's new strokes, and then lifts" {
+  history = faces_of(".FOX. .BOX. .BOXY")
+  needles =
+    [0.0, 0.5, 0.9, 1.0].map(cut_share => Frame { word_count: 2, cut_share }.needle(history))
+  expect needles.map(needle => needle?.stroke_index) == [0, 1, 2, none]
+}
+
 test "cutting a word leaves the earlier ones alone" {
   history = faces_of(".FOX. .POX.")
   expect newest_scratches(history) == [Scratch { space: 1, stroke: :northeast }]
