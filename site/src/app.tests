@@ -1,4 +1,4 @@
-import test_tabs { css, open_tab, wait }
+import test_tabs { becomes_true, css, open_tab, wait }
 import ./player { advice, cut_all, press_all, reading, surface_at }
 
 with test_tabs
@@ -88,4 +88,15 @@ test "the tile and the rack fit on a phone, and on a small laptop" {
   rack = tab.bounding_box(css(".rack"))
   expect rack.y + rack.height <= F64(height)
   expect not tab.overflows_horizontally(css("html"))
+}
+
+test "a saved picture is of the finished tile, even while an earlier word is showing" {
+  tab = open_tab("/")
+  cut_all(tab, ".POX. EPOXY")
+  tab.click("POX")
+  tab.click("Save picture")
+  expect becomes_true(10s, () => tab.downloads().size == 1)
+  picture = tab.downloads()[0]
+  expect picture.name == "fox-to-epoxy.png"
+  expect picture.body[1..].starts_with("PNG") and picture.body.be32(16) == 1640
 }

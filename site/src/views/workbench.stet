@@ -2,6 +2,7 @@
 import icons { Icon }
 import ../advice
 import ../bench
+import ../paint/postcard
 import ../playback
 import ../pointer
 import ../scene { Guides, Scene }
@@ -60,6 +61,9 @@ view WorkingTile() {
 view FinishedButtons() {
   <div class="buttons">
     <button class="ghost" on.click={playback.replay()}><Icon name={icons.play}/>"Replay"</button>
+    <button class="ghost" on.click={await postcard.download(Scene.of(studio.puzzle, studio.tile))}>
+      <Icon name={icons.download}/>"Save picture"
+    </button>
     <button class="primary" on.click={studio.choose_next()}>"Next tile"</button>
   </div>
 }
