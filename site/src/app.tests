@@ -100,3 +100,8 @@ test "a saved picture is of the finished tile, even while an earlier word is sho
   expect picture.name == "fox-to-epoxy.png"
   expect picture.body[1..].starts_with("PNG") and picture.body.be32(16) == 1640
 }
+
+test "the page stands up to aimless clicking and typing" {
+  set_time_limit(120s)
+  player.open_game().run_random_steps(60)
+}

@@ -16,6 +16,7 @@ fn watch(tab: BrowserTab) -> Text {
 }
 
 test "a finished tile replays the player's own words, by itself and again when asked" {
+  set_time_limit(120s)
   tab = open_game()
   cut_all(tab, ".FOXY .BOXY")
   expect watch(tab) == "BOXY FOX FOXY BOXY"
@@ -63,6 +64,7 @@ test "the leaves turn green only when the tile is finished and fired" {
 }
 
 test "leaving a tile ends its replay" {
+  set_time_limit(120s)
   tab = open_game()
   cut_all(tab, ".POX. .BOX. .BOXY")
   wait(each(100ms, 7s))

@@ -24,10 +24,7 @@ pub fn cut(next: Face) -> Bool {
   @saved.change(it => it.cut(current, next))
 }
 
-pub fn start_afresh() {
-  current = @puzzle
-  @saved.change(it => it.start_afresh(current))
-}
+pub fn start_afresh(choice: Puzzle) { @saved.change(it => it.start_afresh(choice)) }
 
 pub fn choose(choice: Puzzle) { @chosen.set(choice.start) }
 

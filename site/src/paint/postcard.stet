@@ -1,7 +1,7 @@
 // A picture of a finished tile to keep, with its words written beneath it.
+import browser
 import ../scene { Scene }
 import ./picture
-import browser
 
 const tile_width = 1500
 const tile_height = 930

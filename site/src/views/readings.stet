@@ -59,6 +59,8 @@ view Solution() {
 action start_afresh() {
   skip if running
 
+  // Another tab may choose another tile while the question is open.
+  puzzle = copy studio.puzzle
   if not bench.is_finished {
     detail = "You'll begin again from {studio.tile.history[0].word()}, on new clay."
     is_sure = await dialog.confirm(
@@ -70,7 +72,7 @@ action start_afresh() {
     if not is_sure { return }
   }
 
-  studio.start_afresh()
+  studio.start_afresh(puzzle)
   Window.focus("tile")
 }
 

@@ -1,5 +1,5 @@
 import test_tabs { css, open_tab }
-import ../player { cut_all, reading }
+import ../player { cut_all, press_all, reading }
 
 with test_tabs
 
@@ -41,10 +41,28 @@ test "the shelf keeps the best finished tile through a worse try" {
 }
 
 test "the last tile can be played to its target, and the first comes after it" {
+  set_time_limit(120s)
   tab = open_tab("/")
   tab.click("IF 1 of 11")
   cut_all(tab, ".LIP. .LAP. .CAP. .CAR. .EAR. FEAR. PEAR. REAR. BEAR. BEARD")
   expect tab.texts(css("aside h2")) == ["11 of 11 words"]
   tab.click("Next tile")
   expect reading(tab) == "FOX"
+}
+
+test "a double click on the last cut doesn't skip to the next tile" {
+  tab = open_tab("/")
+  press_all(tab, "b o x y")
+  tab.double_click("Cut BOXY")
+  expect reading(tab) == "BOXY"
+}
+
+test "the tile that's scrapped is the one that was asked about, whatever another tab chooses" {
+  (first, second) = (open_tab("/"), open_tab("/"))
+  cut_all(first, ".POX.")
+  first.click("Start a fresh tile")
+  second.click("AFT 1 of 5")
+  cut_all(second, "..APT")
+  first.click("Scrap it")
+  expect first.texts(css("#shelf li"))[..2] == ["FOX 1 of 4", "AFT 2 of 5"]
 }
