@@ -9,7 +9,9 @@ pub type Tile { listed: Frozen<List<Face>>, pub readonly history: List<Face> }
 
 pub fn Tile.start(first: Face, take listed: Frozen<List<Face>>) -> Tile? {
   claim (result is not none) == listed.value.has(first)
-  claim if result is some(tile) { tile.history == [first] }
+  claim if result is some(tile) {
+    tile.history == [first] and tile.listed.value == listed.value
+  }
 
   if not listed.value.has(first) { return none }
   Tile { listed, history: [first] }
@@ -23,6 +25,7 @@ pub fn Tile.allows(self, next: Face) -> Bool { next.follows(@face()) and @listed
 pub fn Tile.cut(edit self, next: Face) -> Bool {
   claim result == (@listed.value.has(next) and next.follows(old @face()))
   claim if result { @history == old @history + [next] } else { identical(self, old self) }
+  claim @listed.value == old @listed.value
 
   // No scratch is ever taken back, however long ago it was cut.
   claim every earlier in old @history { @face().contains(earlier) }
@@ -55,6 +58,11 @@ pub fn Tile.best_history(self) -> List<Face> {
 
 // The longest chain from the word that the tile shows now, beginning with that word.
 pub fn Tile.best_ending(self) -> List<Face> {
+  claim is_chain(result, @listed.value) and result.first() == @face()
+  claim every rival: List<Face> {
+    if is_chain(rival, @listed.value) and rival.first() == @face() { rival.size <= result.size }
+  }
+
   claim if result.size > 1 { @allows(result[1]) } else { @is_finished() }
 
   longest_from(@face(), @listed.value)
