@@ -17,15 +17,7 @@ pub proof fn strokes_build_up(chain: [Face], allowed: [Face]) {
   if chain.size > 1 {
     last = chain.size - 1
     strokes_build_up(chain[..last], allowed)
-    prove every earlier in 0..last - 1 { chain[last].follows(chain[earlier]) } by {
-      following_carries_over(chain[earlier], chain[last - 1], chain[last])
-    }
   }
-}
-
-proof fn following_carries_over(first: Face, second: Face, third: Face) {
-  require second.follows(first) and third.follows(second)
-  claim third.follows(first)
 }
 
 // The longest chain that begins with `start`.
