@@ -25,8 +25,10 @@ fn prompt() -> Text {
     "There was a longer way, but this tile can still reach {studio.reachable} words."
   } else if studio.puzzle.number == 1 and studio.tile.history.size == 1 {
     "One stroke turns this F into a P. Draw it on the tile, or pick P below."
+  } else if bench.face.glyphs.any(glyph => glyph.is_empty()) {
+    "Add strokes to {bench.face.word()}, or choose an empty space and add a letter."
   } else {
-    "Add strokes to {bench.face.word()}, or letters beside it, to make another word."
+    "Every space is used, but {bench.face.word()} can still become another word."
   }
 }
 

@@ -105,3 +105,12 @@ test "the page stands up to aimless clicking and typing" {
   set_time_limit(120s)
   player.open_game().run_random_steps(60)
 }
+
+test "the advice mentions empty spaces only while there are some" {
+  tab = open_tab("/")
+  tab.click("TIE 1 of 5")
+  cut_all(tab, "..THE")
+  expect advice(tab) == "Add strokes to THE, or choose an empty space and add a letter."
+  cut_all(tab, "LITHE")
+  expect advice(tab) == "Every space is used, but LITHE can still become another word."
+}
