@@ -33,9 +33,9 @@ pub fn reading(tab: BrowserTab) -> Text {
 pub type Surface = slip | clay | pencil | warning | green_glaze
 
 // What the canvas shows at a point, which is given in thousandths of the tile's width.
-pub fn surface_at(tab: BrowserTab, point: (F64, F64)) -> Surface {
-  scale = tab.bounding_box(css("#tile")).width / 1000.0
-  color = tab.color_at(css("#tile"), point.0 * scale, point.1 * scale)
+pub fn surface_at(tab: BrowserTab, point: (F64, F64), canvas: Str = "#tile") -> Surface {
+  scale = tab.bounding_box(css(canvas)).width / 1000.0
+  color = tab.color_at(css(canvas), point.0 * scale, point.1 * scale)
   if color.g > max(color.r, color.b) + 20 { return :green_glaze }
   if color.b > color.r + 30 { return :pencil }
   if color.g > 160 { return :slip }

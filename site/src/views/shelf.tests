@@ -1,5 +1,5 @@
 import test_tabs { css, open_tab }
-import ../player { cut_all, press_all, reading }
+import ../player { cut_all, press_all, reading, surface_at }
 
 with test_tabs
 
@@ -15,6 +15,14 @@ test "each tile keeps its own scratches, and the chosen one is remembered" {
   expect tab.texts(css("#shelf li"))[..3] == ["FOX 2 of 4", "AFT 3 of 5", "OW 1 of 5"]
   tab.click("FOX 2 of 4")
   expect reading(tab) == "POX"
+}
+
+test "a tile's picture on the shelf has its scratches" {
+  tab = open_tab("/")
+  thumbnail = "#shelf li:first-child canvas"
+  expect surface_at(tab, player.bowl_of_p, canvas: thumbnail) == :slip
+  cut_all(tab, ".POX.")
+  expect surface_at(tab, player.bowl_of_p, canvas: thumbnail) == :clay
 }
 
 test "an unfinished tile is only scrapped after asking" {
