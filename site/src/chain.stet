@@ -4,14 +4,14 @@ import ./face { Face }
 // A chain is some of the allowed faces, each of which follows the one before.
 pub spec fn is_chain(chain: [Face], allowed: [Face]) -> Bool {
   (every i in 0..chain.size { allowed.has(chain[i]) })
-    and (every i in 1..chain.size { chain[i].follows(chain[i - 1]) })
+    and (every i in 1..chain.size { chain[i].builds_on(chain[i - 1]) })
 }
 
 // Each face of a chain follows all of those before it, and not only its neighbor.
 pub proof fn strokes_build_up(chain: [Face], allowed: [Face]) {
   require is_chain(chain, allowed)
   claim every later in 0..chain.size {
-    every earlier in 0..later { chain[later].follows(chain[earlier]) }
+    every earlier in 0..later { chain[later].builds_on(chain[earlier]) }
   }
 
   if chain.size > 1 {

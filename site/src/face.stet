@@ -11,6 +11,28 @@ pub data Scratch { space: Space, stroke: Stroke }
 
 pub data Face { glyphs: [Glyph; space_count] = [Glyph {}; space_count] }
 
+// These three are the words of the claims. They're written apart from `has`, `contains` and
+// `follows`, so that a slip in the code can't change what's claimed of it.
+pub spec fn Face.bears(self, scratch: Scratch) -> Bool {
+  @glyphs[scratch.space].bears(scratch.stroke)
+}
+
+pub spec fn Face.keeps(self, earlier: Face) -> Bool {
+  every space in 0..space_count {
+    every stroke: Stroke {
+      if earlier.glyphs[space].bears(stroke) { @glyphs[space].bears(stroke) }
+    }
+  }
+}
+
+pub spec fn Face.builds_on(self, earlier: Face) -> Bool {
+  @keeps(earlier) and any space in 0..space_count {
+    any stroke: Stroke {
+      @glyphs[space].bears(stroke) and not earlier.glyphs[space].bears(stroke)
+    }
+  }
+}
+
 // Reads a pattern that has a letter or a dot for each space, such as ".FOX.".
 pub fn Face.parse(pattern: Str) -> Face? {
   if pattern.size != space_count { return none }
@@ -34,14 +56,14 @@ fn symbol(glyph: Glyph) -> Text {
 // The pattern without the empty spaces at its ends, as in "FOX".
 pub fn Face.word(self) -> Text { @pattern().replace(".", " ").trim() }
 
-pub fn Face.has(self, scratch: Scratch) -> Bool { @glyphs[scratch.space].has(scratch.stroke) }
+pub fn Face.has(self, scratch: Scratch) -> Bool {
+  claim result == @bears(scratch)
+
+  @glyphs[scratch.space].has(scratch.stroke)
+}
 
 pub fn Face.contains(self, other: Face) -> Bool {
-  claim result == every space in 0..space_count {
-    every stroke: Stroke {
-      if other.glyphs[space].has(stroke) { @glyphs[space].has(stroke) }
-    }
-  }
+  claim result == @keeps(other)
 
   for space in 0..space_count {
     if not @glyphs[space].contains(other.glyphs[space]) { return false }
@@ -52,6 +74,8 @@ pub fn Face.contains(self, other: Face) -> Bool {
 
 // A face follows another if it has all of that one's strokes, in the same places, and more.
 pub fn Face.follows(self, earlier: Face) -> Bool {
+  claim result == @builds_on(earlier)
+
   @contains(earlier) and not earlier.contains(self)
 }
 

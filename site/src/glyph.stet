@@ -24,31 +24,65 @@ pub table Stroke | from: (Int, Int) | to: (Int, Int) {
 // A set of strokes, with a bit for each. It needn't be a letter.
 pub data Glyph { bits: u16 = 0 }
 
+// The claims say this where the code says `has`, so that a slip in one can't change both.
+pub spec fn Glyph.bears(self, stroke: Stroke) -> Bool { (@bits >> Int(stroke)) % 2 == 1 }
+
+// There's nothing to a glyph but its strokes.
+pub proof fn strokes_make_the_glyph(a: Glyph, b: Glyph) {
+  claim (a == b) == every stroke: Stroke { a.bears(stroke) == b.bears(stroke) }
+}
+
 fn Stroke.bit(self) -> u16 { u16(1) << Int(self) }
 
 pub fn Glyph.of(strokes: [Stroke]) -> Glyph {
+  claim every stroke: Stroke { result.bears(stroke) == strokes.has(stroke) }
+
   var bits: u16 = 0
   for stroke in strokes { bits |= stroke.bit() }
   Glyph { bits }
 }
 
-pub fn Glyph.is_empty(self) -> Bool { @bits == 0 }
+pub fn Glyph.is_empty(self) -> Bool {
+  claim result == every stroke: Stroke { not @bears(stroke) }
 
-pub fn Glyph.has(self, stroke: Stroke) -> Bool { (@bits & stroke.bit()) != 0 }
+  @bits == 0
+}
 
-pub fn Glyph.strokes(self) -> List<Stroke> { Stroke.all.filter(stroke => @has(stroke)) }
+pub fn Glyph.has(self, stroke: Stroke) -> Bool {
+  claim result == @bears(stroke)
+
+  (@bits & stroke.bit()) != 0
+}
+
+pub fn Glyph.strokes(self) -> List<Stroke> {
+  claim every stroke: Stroke { result.has(stroke) == @bears(stroke) }
+
+  Stroke.all.filter(stroke => @has(stroke))
+}
 
 pub fn Glyph.contains(self, other: Glyph) -> Bool {
   claim result == every stroke: Stroke {
-    if other.has(stroke) { @has(stroke) }
+    if other.bears(stroke) { @bears(stroke) }
   }
 
   (@bits & other.bits) == other.bits
 }
 
-pub fn Glyph.plus(self, other: Glyph) -> Glyph { Glyph { bits: @bits | other.bits } }
+pub fn Glyph.plus(self, other: Glyph) -> Glyph {
+  claim every stroke: Stroke {
+    result.bears(stroke) == (@bears(stroke) or other.bears(stroke))
+  }
 
-pub fn Glyph.minus(self, other: Glyph) -> Glyph { Glyph { bits: @bits & ~other.bits } }
+  Glyph { bits: @bits | other.bits }
+}
+
+pub fn Glyph.minus(self, other: Glyph) -> Glyph {
+  claim every stroke: Stroke {
+    result.bears(stroke) == (@bears(stroke) and not other.bears(stroke))
+  }
+
+  Glyph { bits: @bits & ~other.bits }
+}
 
 test "glyphs behave as sets of strokes" (ours: List<Stroke>, theirs: List<Stroke>) {
   (a, b) = (Glyph.of(ours), Glyph.of(theirs))

@@ -75,7 +75,7 @@ pub type Verdict = blank | not_a_letter(Space) | has_gap | unlisted(Text) | read
 
 // Whether the sketch can be cut, and if it can't, why.
 pub fn Sketch.verdict(self, tile: Tile) -> Verdict {
-  claim (result is :ready(_)) == tile.allows(@over(tile.face()))
+  claim (result is :ready(_)) == tile.may_become(@over(tile.latest()))
 
   face = @over(tile.face())
   if tile.allows(face) { return :ready(face.word()) }

@@ -7,6 +7,13 @@ pub type Tile { listed: Frozen<List<Face>>, pub readonly history: List<Face> }
   // A tile has only ever read as listed words, and each kept all the strokes of the one before.
   claim @history.size > 0 and is_chain(@history, @listed.value)
 
+// The claims say these where the code says `face` and `allows`.
+pub spec fn Tile.latest(self) -> Face { @history[@history.size - 1] }
+
+pub spec fn Tile.may_become(self, next: Face) -> Bool {
+  @listed.value.has(next) and next.builds_on(@latest())
+}
+
 pub fn Tile.start(first: Face, take listed: Frozen<List<Face>>) -> Tile? {
   claim (result is not none) == listed.value.has(first)
   claim if result is some(tile) {
@@ -17,18 +24,26 @@ pub fn Tile.start(first: Face, take listed: Frozen<List<Face>>) -> Tile? {
   Tile { listed, history: [first] }
 }
 
-pub fn Tile.face(self) -> Face { @history[@history.size - 1] }
+pub fn Tile.face(self) -> Face {
+  claim result == @latest()
 
-pub fn Tile.allows(self, next: Face) -> Bool { next.follows(@face()) and @listed.value.has(next) }
+  @history[@history.size - 1]
+}
+
+pub fn Tile.allows(self, next: Face) -> Bool {
+  claim result == @may_become(next)
+
+  next.follows(@face()) and @listed.value.has(next)
+}
 
 // This is the only way that a tile changes. It returns false if the cut is refused.
 pub fn Tile.cut(edit self, next: Face) -> Bool {
-  claim result == (@listed.value.has(next) and next.follows(old @face()))
+  claim result == (old self).may_become(next)
   claim if result { @history == old @history + [next] } else { identical(self, old self) }
   claim @listed.value == old @listed.value
 
   // No scratch is ever taken back, however long ago it was cut.
-  claim every earlier in old @history { @face().contains(earlier) }
+  claim every earlier in old @history { @latest().keeps(earlier) }
 
   is_allowed = @allows(next)
   if is_allowed { @history.push(next) }
@@ -37,7 +52,7 @@ pub fn Tile.cut(edit self, next: Face) -> Bool {
 }
 
 pub fn Tile.is_finished(self) -> Bool {
-  claim result == every next: Face { not @allows(next) }
+  claim result == every next: Face { not @may_become(next) }
 
   face = @face()
   not @listed.value.any(next => next.follows(face))
@@ -58,12 +73,12 @@ pub fn Tile.best_history(self) -> List<Face> {
 
 // The longest chain from the word that the tile shows now, beginning with that word.
 pub fn Tile.best_ending(self) -> List<Face> {
-  claim is_chain(result, @listed.value) and result.first() == @face()
+  claim is_chain(result, @listed.value) and result.first() == @latest()
   claim every rival: List<Face> {
-    if is_chain(rival, @listed.value) and rival.first() == @face() { rival.size <= result.size }
+    if is_chain(rival, @listed.value) and rival.first() == @latest() { rival.size <= result.size }
   }
 
-  claim if result.size > 1 { @allows(result[1]) } else { @is_finished() }
+  claim if result.size > 1 { @may_become(result[1]) } else { @is_finished() }
 
   longest_from(@face(), @listed.value)
 }
