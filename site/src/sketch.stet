@@ -1,7 +1,7 @@
 // The next word is tried out in pencil, which can be rubbed out, before it's cut for good.
 import ./alphabet { Letter }
 import ./face { Face, Scratch, Space, space_count }
-import ./glyph { Glyph }
+import ./glyph { Glyph, Stroke }
 import ./tile { Tile }
 
 // The next letter that's chosen goes in the space at `cursor`.
@@ -14,7 +14,12 @@ pub fn Sketch.blank(cut: Face) -> Sketch {
 
 // The face that the tile would have if the pencil marks were cut.
 pub fn Sketch.over(self, cut: Face) -> Face {
-  claim result.contains(cut) and result.contains(@pencil)
+  claim result.keeps(cut) and result.keeps(@pencil)
+
+  // It has no stroke that was neither cut nor pencilled.
+  claim every scratch: Scratch {
+    if result.bears(scratch) { cut.bears(scratch) or @pencil.bears(scratch) }
+  }
 
   var face = cut
   for space in 0..space_count {
@@ -30,6 +35,11 @@ pub fn Sketch.move_cursor(edit self, step: Int) {
 
 // Pencils in a stroke, unless it's been cut already.
 pub fn Sketch.draw(edit self, scratch: Scratch, cut: Face) {
+  claim every other: Scratch {
+    @pencil.bears(other)
+      == ((old @pencil).bears(other) or (other == scratch and not cut.bears(other)))
+  }
+
   @cursor = scratch.space
   edit glyph = @pencil.glyphs[scratch.space]
   if not cut.has(scratch) { glyph = glyph.plus(Glyph.of([scratch.stroke])) }
@@ -44,6 +54,21 @@ pub fn Sketch.toggle(edit self, scratch: Scratch, cut: Face) {
 
 // Pencils in a letter and moves on. It returns false if the letter lacks a stroke that's cut there.
 pub fn Sketch.write(edit self, letter: Letter, cut: Face) -> Bool {
+  spec space = old @cursor
+  claim result == every stroke: Stroke {
+    if cut.glyphs[space].bears(stroke) { letter.glyph().bears(stroke) }
+  }
+
+  claim if result {
+    cut.glyphs[space].plus(@pencil.glyphs[space]) == letter.glyph()
+  } else {
+    self == old self
+  }
+
+  claim every other in 0..space_count {
+    other == space or @pencil.glyphs[other] == (old @pencil).glyphs[other]
+  }
+
   beneath = cut.glyphs[@cursor]
   if not letter.glyph().contains(beneath) { return false }
   @pencil.glyphs[@cursor] = letter.glyph().minus(beneath)
@@ -76,6 +101,7 @@ pub type Verdict = blank | not_a_letter(Space) | has_gap | unlisted(Text) | read
 // Whether the sketch can be cut, and if it can't, why.
 pub fn Sketch.verdict(self, tile: Tile) -> Verdict {
   claim (result is :ready(_)) == tile.may_become(@over(tile.latest()))
+  claim (result is :blank) == (@over(tile.latest()) == tile.latest())
 
   face = @over(tile.face())
   if tile.allows(face) { return :ready(face.word()) }

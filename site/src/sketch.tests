@@ -48,3 +48,14 @@ test "a stroke that's toggled twice is gone, unless it was cut" (scratch: Scratc
   sketch.toggle(scratch, cut)
   expect sketch.over(cut) == cut
 }
+
+test "five hints spell the goal, whatever was pencilled before" (
+  start: Sketch,
+  cut: Face,
+  more: Face,
+) {
+  goal = Sketch { pencil: more }.over(cut)
+  var sketch = start
+  for _ in 0..space_count { sketch.step_toward(goal, cut) }
+  expect sketch.over(cut) == goal
+}
