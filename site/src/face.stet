@@ -79,15 +79,48 @@ pub fn Face.follows(self, earlier: Face) -> Bool {
   @contains(earlier) and not earlier.contains(self)
 }
 
+// A hand goes from left to right, and cuts each space's strokes in the order that they're listed.
+pub spec fn is_in_cutting_order(scratches: [Scratch]) -> Bool {
+  every later in 0..scratches.size {
+    every earlier in 0..later {
+      (a, b) = (scratches[earlier], scratches[later])
+      a.space < b.space or (a.space == b.space and Int(a.stroke) < Int(b.stroke))
+    }
+  }
+}
+
 // The scratches that this face has and `earlier` hasn't, from left to right.
 pub fn Face.scratches_since(self, earlier: Face) -> List<Scratch> {
+  claim every scratch: Scratch {
+    result.has(scratch) == (@bears(scratch) and not earlier.bears(scratch))
+  }
+
+  // So none is listed twice.
+  claim is_in_cutting_order(result)
+
   var scratches = List<Scratch>()
   for space in 0..space_count {
+    invariant every scratch in scratches {
+      scratch.space < space and @bears(scratch) and not earlier.bears(scratch)
+    }
+
+    invariant every scratch: Scratch {
+      if scratch.space < space and @bears(scratch) and not earlier.bears(scratch) {
+        scratches.has(scratch)
+      }
+    }
+
+    invariant is_in_cutting_order(scratches)
+
     added = @glyphs[space].minus(earlier.glyphs[space])
-    for stroke in added.strokes() { scratches.push(Scratch { space, stroke }) }
+    scratches.append(added.strokes().map(stroke => Scratch { space, stroke }))
   }
 
   scratches
 }
 
-pub fn Face.scratches(self) -> List<Scratch> { @scratches_since(Face {}) }
+pub fn Face.scratches(self) -> List<Scratch> {
+  claim every scratch: Scratch { result.has(scratch) == @bears(scratch) }
+
+  @scratches_since(Face {})
+}

@@ -56,6 +56,9 @@ pub fn Glyph.has(self, stroke: Stroke) -> Bool {
 
 pub fn Glyph.strokes(self) -> List<Stroke> {
   claim every stroke: Stroke { result.has(stroke) == @bears(stroke) }
+  claim every later in 0..result.size {
+    every earlier in 0..later { Int(result[earlier]) < Int(result[later]) }
+  }
 
   Stroke.all.filter(stroke => @has(stroke))
 }

@@ -10,8 +10,28 @@ pub data Frame { word_count: Int, cut_share: F64 = 1.0, fired: F64 = 1.0 }
 
 // The scratches that turned the word before the last into the last.
 pub fn newest_scratches(history: [Face]) -> List<Scratch> {
+  require history.size > 0
+  spec last = history.size - 1
+  claim every scratch: Scratch {
+    result.has(scratch)
+      == (history[last].bears(scratch) and (last == 0 or not history[last - 1].bears(scratch)))
+  }
+
   earlier = if history.size > 1 { history[history.size - 2] } else { Face {} }
   history[history.size - 1].scratches_since(earlier)
+}
+
+// The last word's other scratches, which show in full while its newest are being cut.
+pub fn older_scratches(history: [Face]) -> List<Scratch> {
+  require history.size > 0
+  spec last = history.size - 1
+  claim every scratch: Scratch {
+    result.has(scratch)
+      == (history[last].bears(scratch) and last > 0 and history[last - 1].bears(scratch))
+  }
+
+  newest = newest_scratches(history)
+  history[history.size - 1].scratches().filter(scratch => not newest.has(scratch))
 }
 
 // Which of a word's new strokes the needle is on.
@@ -41,6 +61,8 @@ pub fn firing(history: [Face], seconds: F64) -> Frame? {
 
 // Every word being cut in turn, from a blank tile, with a pause to read each.
 pub fn replaying(history: [Face], seconds: F64) -> Frame? {
+  claim if result is some(frame) { 1 <= frame.word_count <= history.size }
+
   var left = seconds
   for word_count in 1..=history.size {
     cutting_time = seconds_to_cut(history[..word_count])

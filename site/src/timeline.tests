@@ -26,3 +26,9 @@ test "cutting a word leaves the earlier ones alone" {
   expect cutting(history, 0.0) == Frame { word_count: 2, cut_share: 0.0, fired: 0.0 }
   expect cutting(history, 0.5) is none
 }
+
+test "a word's older scratches are all those of the word before it" {
+  history = faces_of(".FOX. .POX. .BOXY")
+  expect older_scratches(history[..1]).is_empty()
+  expect older_scratches(history) == history[1].scratches()
+}

@@ -8,7 +8,7 @@ import ./groove { Groove }
 
 pub fn paint(pen: Pen, scene: Scene) {
   newest = timeline.newest_scratches(scene.history)
-  var grooves = scene.face().scratches().filter(scratch => not newest.has(scratch)).map(Groove.of)
+  var grooves = timeline.older_scratches(scene.history).map(Groove.of)
 
   // The new strokes are cut one after another.
   for i, scratch in newest {
