@@ -5,12 +5,20 @@ import ./face { Face, space_count }
 const familiar_words: Str = embed "words.txt"
 const rare_words: Str = embed "rare_words.txt"
 
-// Every face that reads as a listed word. The rare words come last, so that a search that has a
-// choice settles on a familiar one.
-pub fn listed_faces() -> List<Face> {
+// `faces` has every face that reads as a listed word, and `rare` has the less familiar of them.
+pub type Lexicon { pub readonly faces: List<Face>, pub readonly rare: Set<Face> }
+
+pub fn Lexicon.new(familiar: [Face], rare: [Face]) -> Lexicon {
+  Lexicon { faces: familiar + rare, rare: Set.of(rare) }
+}
+
+pub fn built_in() -> Lexicon {
+  Lexicon(all_placings(familiar_words), all_placings(rare_words))
+}
+
+fn all_placings(words: Str) -> List<Face> {
   var faces = List<Face>()
-  for word in familiar_words.words() { faces.append(placings(word)) }
-  for word in rare_words.words() { faces.append(placings(word)) }
+  for word in words.words() { faces.append(placings(word)) }
   faces
 }
 

@@ -14,10 +14,10 @@ const starts: List<Text> = [
 pub data Puzzle { key number: Int, start: Text, fresh: Tile, longest: List<Face> }
 
 pub fn all() -> List<Puzzle> {
-  listed = Frozen.of(lexicon.listed_faces())
+  words = Frozen.of(lexicon.built_in())
   List.filled_by(starts.size, i => {
     first = Face.parse(starts[i]) else panic("a start is a pattern")
-    fresh = Tile.start(first, listed) else panic("a start is a listed word")
+    fresh = Tile.start(first, words) else panic("a start is a listed word")
     Puzzle { number: i + 1, start: starts[i], fresh, longest: fresh.best_history() }
   })
 }

@@ -1,4 +1,4 @@
-import ./helpers { face_of, small_tile }
+import ./helpers { face_of, lexicon_of, small_tile }
 
 fn sketch_of(start: Space, letters: [Letter]) -> Sketch {
   var sketch = Sketch { cursor: start }
@@ -18,7 +18,7 @@ test "the verdict says what stands between a sketch and a cut" {
 }
 
 test "letters with a space between them aren't a word" {
-  tile = Tile.start(face_of("..A.."), Frozen.of([face_of("..A..")])) else panic("A is listed")
+  tile = Tile.start(face_of("..A.."), lexicon_of("..A..")) else panic("A is listed")
   expect Sketch { pencil: face_of("....T") }.verdict(tile) == :has_gap
 }
 

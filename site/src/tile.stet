@@ -1,27 +1,25 @@
 // A tile, and all the words that it has been.
 import ./chain { is_chain, longest_from, strokes_build_up }
 import ./face { Face }
+import ./lexicon { Lexicon }
 
-// `listed` has every face that reads as a built-in word.
-pub type Tile { listed: Frozen<List<Face>>, pub readonly history: List<Face> }
+pub type Tile { lexicon: Frozen<Lexicon>, pub readonly history: List<Face> }
   // A tile has only ever read as listed words, and each kept all the strokes of the one before.
-  claim @history.size > 0 and is_chain(@history, @listed.value)
+  claim @history.size > 0 and is_chain(@history, @lexicon.faces)
 
 // The claims say these where the code says `face` and `allows`.
 pub spec fn Tile.latest(self) -> Face { @history[@history.size - 1] }
 
 pub spec fn Tile.may_become(self, next: Face) -> Bool {
-  @listed.value.has(next) and next.builds_on(@latest())
+  @lexicon.faces.has(next) and next.builds_on(@latest())
 }
 
-pub fn Tile.start(first: Face, take listed: Frozen<List<Face>>) -> Tile? {
-  claim (result is not none) == listed.value.has(first)
-  claim if result is some(tile) {
-    tile.history == [first] and tile.listed.value == listed.value
-  }
+pub fn Tile.start(first: Face, take lexicon: Frozen<Lexicon>) -> Tile? {
+  claim (result is not none) == lexicon.faces.has(first)
+  claim if result is some(tile) { tile.history == [first] and identical(tile.lexicon, lexicon) }
 
-  if not listed.value.has(first) { return none }
-  Tile { listed, history: [first] }
+  if not lexicon.faces.has(first) { return none }
+  Tile { lexicon, history: [first] }
 }
 
 pub fn Tile.face(self) -> Face {
@@ -33,21 +31,21 @@ pub fn Tile.face(self) -> Face {
 pub fn Tile.allows(self, next: Face) -> Bool {
   claim result == @may_become(next)
 
-  next.follows(@face()) and @listed.value.has(next)
+  next.follows(@face()) and @lexicon.faces.has(next)
 }
 
 // This is the only way that a tile changes. It returns false if the cut is refused.
 pub fn Tile.cut(edit self, next: Face) -> Bool {
   claim result == (old self).may_become(next)
   claim if result { @history == old @history + [next] } else { identical(self, old self) }
-  claim @listed.value == old @listed.value
+  claim identical(@lexicon, old @lexicon)
 
   // No scratch is ever taken back, however long ago it was cut.
   claim every earlier in old @history { @latest().keeps(earlier) }
 
   is_allowed = @allows(next)
   if is_allowed { @history.push(next) }
-  proof strokes_build_up(@history, @listed.value)
+  proof strokes_build_up(@history, @lexicon.faces)
   is_allowed
 }
 
@@ -55,30 +53,32 @@ pub fn Tile.is_finished(self) -> Bool {
   claim result == every next: Face { not @may_become(next) }
 
   face = @face()
-  not @listed.value.any(next => next.follows(face))
+  not @lexicon.faces.any(next => next.follows(face))
 }
 
 // The longest chain that the starting word allows. Its size is the tile's target.
 pub fn Tile.best_history(self) -> List<Face> {
-  claim is_chain(result, @listed.value) and result.first() == @history[0]
+  claim is_chain(result, @lexicon.faces) and result.first() == @history[0]
   claim every rival: List<Face> {
-    if is_chain(rival, @listed.value) and rival.first() == @history[0] { rival.size <= result.size }
+    if is_chain(rival, @lexicon.faces) and rival.first() == @history[0] {
+      rival.size <= result.size
+    }
   }
 
   // Nobody is ever shown a target that they've already passed.
   claim @history.size <= result.size
 
-  longest_from(@history[0], @listed.value)
+  longest_from(@history[0], @lexicon.faces)
 }
 
 // The longest chain from the word that the tile shows now, beginning with that word.
 pub fn Tile.best_ending(self) -> List<Face> {
-  claim is_chain(result, @listed.value) and result.first() == @latest()
+  claim is_chain(result, @lexicon.faces) and result.first() == @latest()
   claim every rival: List<Face> {
-    if is_chain(rival, @listed.value) and rival.first() == @latest() { rival.size <= result.size }
+    if is_chain(rival, @lexicon.faces) and rival.first() == @latest() { rival.size <= result.size }
   }
 
   claim if result.size > 1 { @may_become(result[1]) } else { @is_finished() }
 
-  longest_from(@face(), @listed.value)
+  longest_from(@face(), @lexicon.faces)
 }

@@ -1,4 +1,4 @@
-import ./helpers { face_of, faces_of, small_tile }
+import ./helpers { face_of, faces_of, lexicon_of, small_tile }
 
 test "a tile takes a listed word that keeps its strokes, and nothing else" {
   var tile = small_tile()
@@ -21,4 +21,4 @@ test "the best ending starts from the word that's showing" {
   expect tile.best_ending() == faces_of(".FOXY .BOXY")
 }
 
-expect Tile.start(face_of(".ROX."), Frozen.of(faces_of(".FOX."))) is none
+expect Tile.start(face_of(".ROX."), lexicon_of(".FOX.")) is none
