@@ -20,12 +20,22 @@ pub proof fn strokes_build_up(chain: [Face], allowed: [Face]) {
   }
 }
 
-// The longest chain that begins with `start`.
-pub fn longest_from(start: Face, listed: [Face]) -> List<Face> {
+pub spec fn rare_count(chain: [Face], rare: Set<Face>) -> Int {
+  chain.count(face => rare.has(face))
+}
+
+// A longer chain is always the better one, and rare words only settle a tie.
+pub spec fn is_as_good(chain: [Face], rival: [Face], rare: Set<Face>) -> Bool {
+  chain.size > rival.size
+    or (chain.size == rival.size and rare_count(chain, rare) <= rare_count(rival, rare))
+}
+
+// The longest chain that begins with `start`. If there's a choice, it has the fewest rare words.
+pub fn longest_from(start: Face, listed: [Face], rare: Set<Face>) -> List<Face> {
   proved require listed.has(start)
   claim is_chain(result, listed) and result.first() == start
   claim every rival: List<Face> {
-    if is_chain(rival, listed) and rival.first() == start { rival.size <= result.size }
+    if is_chain(rival, listed) and rival.first() == start { is_as_good(result, rival, rare) }
   }
 
   followers = listed.filter(face => face.follows(start))
@@ -35,27 +45,96 @@ pub fn longest_from(start: Face, listed: [Face]) -> List<Face> {
     if is_chain(rival, listed) { strokes_build_up(rival, listed) }
   }
 
-  [start] + longest_chain(followers)
+  put_in_front(start, longest_chains(followers, rare), rare) else panic("they all follow the start")
 }
 
-fn longest_chain(allowed: [Face]) -> List<Face> {
-  claim is_chain(result, allowed)
+// For each face that begins a longest chain, the one from there that has the fewest rare words.
+// All of them are kept, since the face that will go in front may lead to only some.
+fn longest_chains(allowed: [Face], rare: Set<Face>) -> List<List<Face>> {
+  claim result.size > 0
+  claim every chain in result { is_chain(chain, allowed) and chain.size == result[0].size }
   claim every rival: List<Face> {
-    if is_chain(rival, allowed) { rival.size <= result.size }
+    if is_chain(rival, allowed) { rival.size <= result[0].size }
   }
 
-  if allowed.is_empty() { return [] }
+  claim every rival: List<Face> {
+    if is_chain(rival, allowed) and rival.size == result[0].size { has_match(result, rival, rare) }
+  }
 
-  // All of a chain's faces but the first follow something. So the longest chain is the longest one
+  if allowed.is_empty() { return [[]] }
+
+  // All of a chain's faces but the first follow something. So a longest chain is a longest one
   // among those, with one more face in front.
   later = allowed.filter(face => allowed.any(earlier => face.follows(earlier)))
-  rest = longest_chain(later)
-  first = allowed.first_where(face => rest.is_empty() or rest[0].follows(face))
-    else panic("every later face follows an allowed one")
+  rests = longest_chains(later, rare)
 
   prove every rival: List<Face> {
     if is_chain(rival, allowed) and rival.size > 0 { is_chain(rival[1..], later) }
   }
 
-  [first] + rest
+  prove every rest in rests { is_chain(rest, allowed) }
+  prove if rests[0].size > 0 { later.has(rests[0][0]) } else { leads_to(allowed[0], rests[0]) }
+  prove any first in allowed { leads_to(first, rests[0]) }
+
+  var chains = List<List<Face>>()
+  for at, first in allowed {
+    invariant every chain in chains { is_chain(chain, allowed) and chain.size == rests[0].size + 1 }
+    invariant every i in 0..at {
+      if leads_to(allowed[i], rests[0]) { chains.size > 0 }
+    }
+
+    invariant every rival: List<Face> {
+      if rival.size > 0
+          and allowed[..at].has(rival[0])
+          and leads_to(rival[0], rival[1..])
+          and has_match(rests, rival[1..], rare) {
+        has_match(chains, rival, rare)
+      }
+    }
+
+    if put_in_front(first, rests, rare) is some(chain) { chains.push(chain) }
+  }
+
+  chains
+}
+
+// Puts a face in front of the most familiar of the chains that can come after it.
+fn put_in_front(first: Face, rests: [List<Face>], rare: Set<Face>) -> List<Face>? {
+  claim (result is none) == every rest in rests { not leads_to(first, rest) }
+  claim if result is some(chain) {
+    any rest in rests { leads_to(first, rest) and chain == [first] + rest }
+  }
+
+  claim every rival: List<Face> {
+    if rival.first() == first
+        and leads_to(first, rival[1..])
+        and has_match(rests, rival[1..], rare) {
+      result is some(chain) and rare_count(chain, rare) <= rare_count(rival, rare)
+    }
+  }
+
+  fitting = rests.filter(rest => rest.is_empty() or rest[0].follows(first))
+  plainest = try fitting.min_by(rest => rest.count(face => rare.has(face)))
+  prove every rest in fitting { rare_count(plainest, rare) <= rare_count(rest, rare) }
+  prove every rest in rests {
+    if leads_to(first, rest) { rare_count(plainest, rare) <= rare_count(rest, rare) }
+  }
+
+  prove rare_count([first] + plainest, rare) == Int(rare.has(first)) + rare_count(plainest, rare)
+  prove every rival: List<Face> {
+    if rival.size > 0 {
+      rare_count(rival, rare) == Int(rare.has(rival[0])) + rare_count(rival[1..], rare)
+    }
+  }
+
+  [first] + plainest
+}
+
+spec fn leads_to(first: Face, rest: [Face]) -> Bool { rest.size == 0 or rest[0].builds_on(first) }
+
+// One of the chains begins as the rival does, and has no more rare words.
+spec fn has_match(chains: [List<Face>], rival: [Face], rare: Set<Face>) -> Bool {
+  any chain in chains {
+    chain.first() == rival.first() and rare_count(chain, rare) <= rare_count(rival, rare)
+  }
 }

@@ -6,11 +6,20 @@ test "each tile's target is the length of its longest chain" {
     == [4, 5, 5, 5, 5, 6, 6, 6, 6, 6, 7, 7, 7, 8, 8, 9, 10, 11]
 }
 
-test "following the hints reaches every tile's target" {
+test "no tile's longest chain has a rare word" {
+  rare = lexicon.built_in().rare
+  for puzzle in all() {
+    expect puzzle.longest.filter(face => rare.has(face)).map(face => face.word()) == []
+  }
+}
+
+test "following the hints reaches every tile's target, by familiar words" {
+  rare = lexicon.built_in().rare
   for puzzle in all() {
     var tile = copy puzzle.fresh
     while not tile.is_finished() {
       goal = tile.best_ending()[1]
+      expect not rare.has(goal)
       var sketch = Sketch {}
       for _ in 0..5 { sketch.step_toward(goal, tile.face()) }
       expect tile.cut(sketch.over(tile.face()))

@@ -1,5 +1,5 @@
 // A tile, and all the words that it has been.
-import ./chain { is_chain, longest_from, strokes_build_up }
+import ./chain { is_as_good, is_chain, longest_from, strokes_build_up }
 import ./face { Face }
 import ./lexicon { Lexicon }
 
@@ -61,24 +61,30 @@ pub fn Tile.best_history(self) -> List<Face> {
   claim is_chain(result, @lexicon.faces) and result.first() == @history[0]
   claim every rival: List<Face> {
     if is_chain(rival, @lexicon.faces) and rival.first() == @history[0] {
-      rival.size <= result.size
+      is_as_good(result, rival, @lexicon.rare)
     }
   }
 
   // Nobody is ever shown a target that they've already passed.
   claim @history.size <= result.size
 
-  longest_from(@history[0], @lexicon.faces)
+  longest_from(@history[0], @lexicon.faces, @lexicon.rare)
 }
 
 // The longest chain from the word that the tile shows now, beginning with that word.
 pub fn Tile.best_ending(self) -> List<Face> {
   claim is_chain(result, @lexicon.faces) and result.first() == @latest()
   claim every rival: List<Face> {
-    if is_chain(rival, @lexicon.faces) and rival.first() == @latest() { rival.size <= result.size }
+    if is_chain(rival, @lexicon.faces) and rival.first() == @latest() {
+      is_as_good(result, rival, @lexicon.rare)
+    }
   }
 
   claim if result.size > 1 { @may_become(result[1]) } else { @is_finished() }
 
-  longest_from(@face(), @lexicon.faces)
+  prove every next: Face {
+    if @may_become(next) { is_chain([@latest(), next], @lexicon.faces) }
+  }
+
+  longest_from(@face(), @lexicon.faces, @lexicon.rare)
 }
