@@ -33,6 +33,8 @@ pub spec fn is_as_good(chain: [Face], rival: [Face], rare: Set<Face>) -> Bool {
 // The longest chain that begins with `start`. If there's a choice, it has the fewest rare words.
 pub fn longest_from(start: Face, listed: [Face], rare: Set<Face>) -> List<Face> {
   proved require listed.has(start)
+  claim terminates
+  claim never panics except ["deep recursion"]
   claim is_chain(result, listed) and result.first() == start
   claim every rival: List<Face> {
     if is_chain(rival, listed) and rival.first() == start { is_as_good(result, rival, rare) }
@@ -51,6 +53,7 @@ pub fn longest_from(start: Face, listed: [Face], rare: Set<Face>) -> List<Face> 
 // For each face that begins a longest chain, the one from there that has the fewest rare words.
 // All of them are kept, since the face that will go in front may lead to only some.
 fn longest_chains(allowed: [Face], rare: Set<Face>) -> List<List<Face>> {
+  decreases allowed.size
   claim result.size > 0
   claim every chain in result { is_chain(chain, allowed) and chain.size == result[0].size }
   claim every rival: List<Face> {
@@ -66,6 +69,9 @@ fn longest_chains(allowed: [Face], rare: Set<Face>) -> List<List<Face>> {
   // All of a chain's faces but the first follow something. So a longest chain is a longest one
   // among those, with one more face in front.
   later = allowed.filter(face => allowed.any(earlier => face.follows(earlier)))
+  spec bare = barest(allowed)
+  prove allowed.has(bare) and not later.has(bare)
+  prove later.size < allowed.size
   rests = longest_chains(later, rare)
 
   prove every rival: List<Face> {
@@ -137,4 +143,16 @@ spec fn has_match(chains: [List<Face>], rival: [Face], rare: Set<Face>) -> Bool 
   any chain in chains {
     chain.first() == rival.first() and rare_count(chain, rare) <= rare_count(rival, rare)
   }
+}
+
+// Some face follows none of the others. So each round of the search leaves one out, and it ends.
+spec fn barest(faces: [Face]) -> Face {
+  require faces.size > 0
+  claim faces.has(result)
+  claim every face in faces { not result.builds_on(face) }
+
+  last = faces[faces.size - 1]
+  if faces.size == 1 { return last }
+  so_far = barest(faces[..faces.size - 1])
+  if so_far.builds_on(last) { last } else { so_far }
 }

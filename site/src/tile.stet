@@ -58,6 +58,8 @@ pub fn Tile.is_finished(self) -> Bool {
 
 // The longest chain that the starting word allows. Its size is the tile's target.
 pub fn Tile.best_history(self) -> List<Face> {
+  claim terminates
+  claim never panics except ["deep recursion"]
   claim is_chain(result, @lexicon.faces) and result.first() == @history[0]
   claim every rival: List<Face> {
     if is_chain(rival, @lexicon.faces) and rival.first() == @history[0] {
@@ -73,6 +75,8 @@ pub fn Tile.best_history(self) -> List<Face> {
 
 // The longest chain from the word that the tile shows now, beginning with that word.
 pub fn Tile.best_ending(self) -> List<Face> {
+  claim terminates
+  claim never panics except ["deep recursion"]
   claim is_chain(result, @lexicon.faces) and result.first() == @latest()
   claim every rival: List<Face> {
     if is_chain(rival, @lexicon.faces) and rival.first() == @latest() {
