@@ -65,7 +65,7 @@ pub fn rub_out() {
 }
 
 pub fn hint() {
-  goal = studio.best_ending.get(1) else return
+  goal = studio.outlook.hint else return
   @misfit = none
   @sketch.step_toward(goal, @face)
   @hinted = @sketch.pencil

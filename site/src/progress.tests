@@ -1,7 +1,7 @@
 import ./helpers { faces_of, small_tile }
 
 fn fox() -> Puzzle {
-  Puzzle { number: 1, start: ".FOX.", fresh: small_tile(), longest: small_tile().best_history() }
+  Puzzle.of(1, ".FOX.", small_tile().lexicon) else panic("FOX is listed")
 }
 
 fn play_afresh(edit progress: Progress, patterns: Str) {

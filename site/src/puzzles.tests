@@ -1,3 +1,4 @@
+import ./helpers { lexicon_of }
 import ./sketch { Sketch }
 
 // These were worked out from the word files by a separate program, with another kind of search.
@@ -18,7 +19,9 @@ test "following the hints reaches every tile's target, by familiar words" {
   for puzzle in all() {
     var tile = copy puzzle.fresh
     while not tile.is_finished() {
-      goal = tile.best_ending()[1]
+      outlook = tile.outlook()
+      expect outlook.reachable == puzzle.target()
+      goal = outlook.hint else panic("an unfinished tile has a hint")
       expect not rare.has(goal)
       var sketch = Sketch {}
       for _ in 0..5 { sketch.step_toward(goal, tile.face()) }
@@ -28,3 +31,7 @@ test "following the hints reaches every tile's target, by familiar words" {
     expect tile.history.size == puzzle.target()
   }
 }
+
+// A tile is saved under its start, so two with the same start would share their scratches.
+expect Set.of(starts).size == starts.size
+expect Puzzle.of(1, each(".ROX.", "FOX"), lexicon_of(".FOX.")) is none

@@ -12,11 +12,7 @@ live chosen = storage.slot<Text>("chosen", "")
 pub live progress = @saved.value
 pub live puzzle = @shelf.first_where(it => it.start == @chosen.value) else @shelf[0]
 pub live tile = @progress.tile(@puzzle)
-
-pub live best_ending = @tile.best_ending()
-
-// The most words that the tile can end up with, after the cuts that it has had.
-pub live reachable = @tile.history.size + @best_ending.size - 1
+pub live outlook = @tile.outlook()
 
 // Returns false if the cut is refused.
 pub fn cut(next: Face) -> Bool {

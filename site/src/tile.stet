@@ -3,7 +3,7 @@ import ./chain { is_as_good, is_chain, longest_from, strokes_build_up }
 import ./face { Face }
 import ./lexicon { Lexicon }
 
-pub type Tile { lexicon: Frozen<Lexicon>, pub readonly history: List<Face> }
+pub type Tile { pub readonly lexicon: Frozen<Lexicon>, pub readonly history: List<Face> }
   // A tile has only ever read as listed words, and each kept all the strokes of the one before.
   claim @history.size > 0 and is_chain(@history, @lexicon.faces)
 
@@ -12,6 +12,19 @@ pub spec fn Tile.latest(self) -> Face { @history[@history.size - 1] }
 
 pub spec fn Tile.may_become(self, next: Face) -> Bool {
   @lexicon.faces.has(next) and next.builds_on(@latest())
+}
+
+// Whether more cuts, or none, could give the tile this history.
+pub spec fn Tile.may_grow_into(self, chain: [Face]) -> Bool {
+  is_chain(chain, @lexicon.faces) and @history.is_prefix_of(chain)
+}
+
+// Some way of playing on ends with this many words, and no way has more.
+pub spec fn Tile.tops_out_at(self, word_count: Int) -> Bool {
+  (any chain: List<Face> { @may_grow_into(chain) and chain.size == word_count })
+    and (every chain: List<Face> {
+      if @may_grow_into(chain) { chain.size <= word_count }
+    })
 }
 
 pub fn Tile.start(first: Face, take lexicon: Frozen<Lexicon>) -> Tile? {
@@ -74,7 +87,7 @@ pub fn Tile.best_history(self) -> List<Face> {
 }
 
 // The longest chain from the word that the tile shows now, beginning with that word.
-pub fn Tile.best_ending(self) -> List<Face> {
+fn Tile.best_ending(self) -> List<Face> {
   claim terminates
   claim never panics except ["deep recursion"]
   claim is_chain(result, @lexicon.faces) and result.first() == @latest()
@@ -91,4 +104,34 @@ pub fn Tile.best_ending(self) -> List<Face> {
   }
 
   longest_from(@face(), @lexicon.faces, @lexicon.rare)
+}
+
+// `reachable` is the most words that a tile can end up with, after the cuts that it has had.
+pub data Outlook { reachable: Int, hint: Face? }
+
+pub fn Tile.outlook(self) -> Outlook {
+  claim terminates
+  claim never panics except ["deep recursion"]
+  claim @tops_out_at(result.reachable)
+  claim (result.hint is none) == @is_finished()
+  claim (result.hint is none) == (result.reachable == @history.size)
+
+  // Taking a hint never costs a word.
+  claim if result.hint is some(hint) {
+    @may_become(hint) and any chain: List<Face> {
+      @may_grow_into(chain) and chain.size == result.reachable and chain.get(@history.size) == hint
+    }
+  }
+
+  ending = @best_ending()
+  spec last = @history.size - 1
+  prove every chain: List<Face> {
+    if @may_grow_into(chain) {
+      is_chain(chain[last..], @lexicon.faces) and chain[last..].first() == @latest()
+    }
+  }
+
+  whole = @history + ending[1..]
+  prove @may_grow_into(whole)
+  Outlook { reachable: whole.size, hint: whole.get(@history.size) }
 }

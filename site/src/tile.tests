@@ -21,4 +21,13 @@ test "the best ending starts from the word that's showing" {
   expect tile.best_ending() == faces_of(".FOXY .BOXY")
 }
 
+test "the outlook counts the words that were cut, and those that still can be" {
+  var tile = small_tile()
+  expect tile.outlook() == Outlook { reachable: 4, hint: face_of(".POX.") }
+  expect tile.cut(face_of(".FOXY"))
+  expect tile.outlook() == Outlook { reachable: 3, hint: face_of(".BOXY") }
+  expect tile.cut(face_of(".BOXY"))
+  expect tile.outlook() == Outlook { reachable: 3, hint: none }
+}
+
 expect Tile.start(face_of(".ROX."), lexicon_of(".FOX.")) is none

@@ -31,7 +31,7 @@ pub view Readings() {
         </li>
       }
       for i in @history.size..@target {
-        if i < studio.reachable {
+        if i < studio.outlook.reachable {
           <li class="open"><span class="sr-only">"still to find"</span></li>
         } else {
           <li class="lost">"out of reach"</li>
