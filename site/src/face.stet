@@ -37,13 +37,12 @@ pub spec fn Face.builds_on(self, earlier: Face) -> Bool {
 pub fn Face.parse(pattern: Str) -> Face? {
   if pattern.size != space_count { return none }
   var face = Face {}
-  for space in 0..space_count {
-    if pattern[space] == '.' { continue }
-    letter = try Letter.parse("{Char(pattern[space])}")
-    face.glyphs[space] = letter.glyph()
-  }
-
+  for space in 0..space_count { face.glyphs[space] = try glyph_for(pattern[space]) }
   face
+}
+
+fn glyph_for(byte: u8) -> Glyph? {
+  if byte == '.' { Glyph {} } else { Letter.parse("{Char(byte)}")?.glyph() }
 }
 
 // The pattern that `parse` reads, with a question mark for strokes that aren't a letter.
@@ -51,6 +50,43 @@ pub fn Face.pattern(self) -> Text { @glyphs.map(symbol).join("") }
 
 fn symbol(glyph: Glyph) -> Text {
   if glyph.is_empty() { "." } else { letter_of(glyph)?.capital() else "?" }
+}
+
+// Each space is empty, or has a letter.
+pub spec fn Face.is_legible(self) -> Bool {
+  every glyph in @glyphs {
+    glyph == Glyph {} or any letter: Letter { letter.glyph() == glyph }
+  }
+}
+
+// Words are saved as patterns, so a pattern mustn't lose a stroke.
+pub proof fn pattern_reads_back(face: Face) {
+  require face.is_legible()
+  claim Face.parse(face.pattern()) == face
+
+  prove every glyph in face.glyphs { reads_back(glyph) } by { symbol_reads_back(glyph) }
+  prove face.pattern()
+    == symbol(face.glyphs[0])
+      + symbol(face.glyphs[1])
+      + symbol(face.glyphs[2])
+      + symbol(face.glyphs[3])
+      + symbol(face.glyphs[4])
+  prove face.pattern().size == space_count
+  prove every space in 0..space_count { glyph_for(face.pattern()[space]) == face.glyphs[space] }
+}
+
+proof fn symbol_reads_back(glyph: Glyph) {
+  require glyph == Glyph {} or any letter: Letter { letter.glyph() == glyph }
+  claim reads_back(glyph)
+
+  prove letters_read_back
+}
+
+// The build tries all 26.
+const letters_read_back: Bool = Letter.all.all(letter => reads_back(letter.glyph()))
+
+fn reads_back(glyph: Glyph) -> Bool {
+  symbol(glyph).size == 1 and glyph_for(symbol(glyph)[0]) == glyph
 }
 
 // The pattern without the empty spaces at its ends, as in "FOX".

@@ -7,8 +7,12 @@ const rare_words: Str = embed "rare_words.txt"
 
 // `faces` has every face that reads as a listed word, and `rare` has the less familiar of them.
 pub type Lexicon { pub readonly faces: List<Face>, pub readonly rare: Set<Face> }
+  claim every face in @faces { face.is_legible() }
 
 pub fn Lexicon.new(familiar: [Face], rare: [Face]) -> Lexicon {
+  proved require every face in familiar + rare { face.is_legible() }
+  claim result.faces == familiar + rare
+
   Lexicon { faces: familiar + rare, rare: Set.of(rare) }
 }
 
@@ -17,6 +21,8 @@ pub fn built_in() -> Lexicon {
 }
 
 fn all_placings(words: Str) -> List<Face> {
+  claim every face in result { face.is_legible() }
+
   var faces = List<Face>()
   for word in words.words() { faces.append(placings(word)) }
   faces
@@ -24,6 +30,8 @@ fn all_placings(words: Str) -> List<Face> {
 
 // A word may start in any space that leaves it room, and has no gaps.
 fn placings(word: Str) -> List<Face> {
+  claim every face in result { face.is_legible() }
+
   List.filled_by(space_count - word.size + 1, start => {
     var face = Face {}
     for i, capital in word.bytes { face.glyphs[start + i] = Letter.all[capital - 'A'].glyph() }
