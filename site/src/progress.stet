@@ -1,7 +1,7 @@
 // What's kept between visits. Words are saved as patterns, and are cut again when they're read, so
 // nothing in the browser's storage can make a tile that breaks the rules.
 import json { Json }
-import ./face { Face }
+import ./face { Face, pattern_reads_back }
 import ./puzzles { Puzzle }
 import ./tile { Tile }
 
@@ -10,37 +10,131 @@ import ./tile { Tile }
 pub data Progress { working: Map<Text, List<Text>> = Map(), best: Map<Text, List<Text>> = Map() }
 pub Progress is Json
 
-pub fn Progress.tile(self, puzzle: Puzzle) -> Tile { recut(puzzle, @working) }
+pub fn Progress.tile(self, puzzle: Puzzle) -> Tile {
+  claim terminates
+  claim never panics
+  claim puzzle.began(result)
+
+  recut(puzzle, @working.get(puzzle.start) else return puzzle.fresh)
+}
 
 pub fn Progress.best_tile(self, puzzle: Puzzle) -> Tile? {
-  if not @best.has(puzzle.start) { return none }
-  tile = recut(puzzle, @best)
+  claim terminates
+  claim never panics
+  claim if result is some(best) { puzzle.began(best) and best.is_finished() }
+
+  tile = recut(puzzle, try @best.get(puzzle.start))
   if tile.is_finished() { tile } else { none }
 }
 
-pub fn Progress.is_mastered(self, puzzle: Puzzle) -> Bool { @record(puzzle) == puzzle.target() }
+pub fn Progress.is_mastered(self, puzzle: Puzzle) -> Bool {
+  claim result == (@best_tile(puzzle) is some(best) and best.history.size == puzzle.target())
+
+  @record(puzzle) == puzzle.target()
+}
 
 fn Progress.record(self, puzzle: Puzzle) -> Int {
   @best_tile(puzzle).map(best => best.history.size) else 0
 }
 
+// Whatever is saved for any other puzzle is just as it was.
+pub spec fn Progress.differs_only_in(self, earlier: Progress, puzzle: Puzzle) -> Bool {
+  every start: Text {
+    if start != puzzle.start {
+      @working.get(start) == earlier.working.get(start)
+        and @best.get(start) == earlier.best.get(start)
+    }
+  }
+}
+
+pub proof fn other_tiles_are_left_alone(
+  now: Progress,
+  earlier: Progress,
+  changed: Puzzle,
+  other: Puzzle,
+) {
+  require now.differs_only_in(earlier, changed) and other.start != changed.start
+  claim identical(now.tile(other), earlier.tile(other))
+  claim identical(now.best_tile(other), earlier.best_tile(other))
+}
+
 // Returns false if the cut is refused.
 pub fn Progress.cut(edit self, puzzle: Puzzle, next: Face) -> Bool {
+  spec was = (old self).tile(puzzle)
+  claim result == was.may_become(next)
+  claim if result {
+    @tile(puzzle).history == was.history + [next]
+  } else {
+    identical(self, old self)
+  }
+
+  claim @differs_only_in(old self, puzzle)
+
+  // A best tile is never lost, and never gets shorter.
+  claim if (old self).best_tile(puzzle) is some(earlier) and @best_tile(puzzle) returns now {
+    now is some(best) and best.history.size >= earlier.history.size
+  }
+
+  // It's replaced just when this cut finishes a tile that's at least as long.
+  claim if result
+      and @tile(puzzle).is_finished()
+      and was.history.size + 1 >= ((old self).best_tile(puzzle)?.history.size else 0) {
+    @best_tile(puzzle)?.history == @tile(puzzle).history
+  } else {
+    identical(@best_tile(puzzle), (old self).best_tile(puzzle))
+  }
+
   var tile = @tile(puzzle)
   if not tile.cut(next) { return false }
 
-  patterns = tile.history[1..].map(face => face.pattern())
+  patterns = patterns_of(tile)
+  prove puzzle.fresh.may_grow_into(tile.history)
+  prove if recut(puzzle, patterns) returns again {
+    again.history == tile.history and again.is_finished() == tile.is_finished()
+  }
+
   if tile.is_finished() and tile.history.size >= @record(puzzle) { @best[puzzle.start] = patterns }
   @working[puzzle.start] = patterns
   true
 }
 
-pub fn Progress.start_afresh(edit self, puzzle: Puzzle) { @working[puzzle.start] = [] }
+pub fn Progress.start_afresh(edit self, puzzle: Puzzle) {
+  claim @tile(puzzle).history == puzzle.fresh.history
+  claim identical(@best_tile(puzzle), (old self).best_tile(puzzle))
+  claim @differs_only_in(old self, puzzle)
 
-fn recut(puzzle: Puzzle, saved: Map<Text, List<Text>>) -> Tile {
+  @working[puzzle.start] = []
+}
+
+// The patterns are those of a history's words, after its first.
+spec fn spell(patterns: [Text], history: [Face]) -> Bool {
+  history.size == patterns.size + 1
+    and every i in 0..patterns.size { Face.parse(patterns[i]) == history[i + 1] }
+}
+
+fn patterns_of(tile: Tile) -> List<Text> {
+  claim spell(result, tile.history)
+
+  prove every face in tile.history { Face.parse(face.pattern()) == face } by {
+    pattern_reads_back(face)
+  }
+
+  tile.history[1..].map(face => face.pattern())
+}
+
+fn recut(puzzle: Puzzle, patterns: [Text]) -> Tile {
+  claim terminates
+  claim never panics
+  claim puzzle.began(result)
+  claim every chain: List<Face> {
+    if puzzle.fresh.may_grow_into(chain) and spell(patterns, chain) { result.history == chain }
+  }
+
   var tile = puzzle.fresh
-  patterns = saved.get(puzzle.start) else return tile
-  for pattern in patterns {
+  for at, pattern in patterns {
+    invariant puzzle.began(tile) and tile.history.size == at + 1
+    invariant every i in 0..at { Face.parse(patterns[i]) == tile.history[i + 1] }
+
     face = Face.parse(pattern) else break
     if not tile.cut(face) { break }
   }

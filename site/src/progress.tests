@@ -1,4 +1,4 @@
-import ./helpers { faces_of, small_tile }
+import ./helpers { face_of, faces_of, small_tile }
 
 fn fox() -> Puzzle {
   Puzzle.of(1, ".FOX.", small_tile().lexicon) else panic("FOX is listed")
@@ -26,4 +26,49 @@ test "saved words are kept only as far as the rules allow them" {
   progress.best = progress.working
   expect progress.tile(fox()).history == faces_of(".FOX. .POX.")
   expect progress.best_tile(fox()) is none
+}
+
+// The small tile's words, and those that can follow each, as worked out by hand.
+table Word | pattern: Str | followers: Str {
+  fox      | ".FOX."      | ".POX. .BOX. .FOXY .BOXY"
+  pox      | ".POX."      | ".BOX. .BOXY"
+  box      | ".BOX."      | ".BOXY"
+  foxy     | ".FOXY"      | ".BOXY"
+  boxy     | ".BOXY"      | ""
+}
+
+type Move = cut(Word) | start_afresh
+type Place = Int where 0 <= it < 2
+
+fn faces_for(words: [Word]) -> List<Face> { words.map(word => face_of(word.pattern)) }
+
+test "two tiles agree with plain lists of words, through saving and loading" (
+  moves: List<(Place, Move)>,
+) {
+  shelf = [fox(), Puzzle.of(2, ".POX.", small_tile().lexicon) else panic("POX is listed")]
+  var progress = Progress {}
+  var working: List<List<Word>> = [[:fox], [:pox]]
+  var best: List<List<Word>> = [[], []]
+  for (place, move) in moves {
+    edit words = working[place]
+    match move {
+      :cut(word) => {
+        fits = words[words.size - 1].followers.contains(word.pattern)
+        expect progress.cut(shelf[place], face_of(word.pattern)) == fits
+        if fits { words.push(word) }
+        if fits and word == :boxy and words.size >= best[place].size { best[place] = words }
+      }
+      :start_afresh => {
+        progress.start_afresh(shelf[place])
+        words.truncate(1)
+      }
+    }
+
+    progress = json.decode<Progress>(json.encode(progress))
+    for i, puzzle in shelf {
+      expect progress.tile(puzzle).history == faces_for(working[i])
+      expect (progress.best_tile(puzzle)?.history else []) == faces_for(best[i])
+      expect progress.is_mastered(puzzle) == (best[i].size == [4, 3][i])
+    }
+  }
 }

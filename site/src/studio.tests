@@ -27,3 +27,14 @@ test "the game goes on when storage is unreadable or full" {
   cut_all(tab, ".POX. .BOX.")
   expect reading(tab) == "BOX"
 }
+
+test "tiles that were saved on an earlier visit are still read" {
+  tab = open_blank_tab()
+  tab.store(
+    :local,
+    "progress",
+    `{"working":{".FOX.":[".POX."]},"best":{".FOX.":[".FOXY",".BOXY"]}}`,
+  )
+  tab.visit("/")
+  expect reading(tab) == "POX" and tab.is_visible("FOX 3 of 4")
+}
