@@ -3,10 +3,14 @@ import icons { Icon }
 import widgets/dialog
 import ./keys
 import ./sound
+import ./studio
 import ./views/help { Help }
 import ./views/readings { Readings }
 import ./views/shelf { Shelf }
 import ./views/workbench { Workbench }
+
+// A tile is only scrapped if it's finished, or the player has agreed.
+claim before studio.start_afresh(_) { readings.may_scrap returned true }
 
 view Page() {
   var shows_help = false

@@ -61,19 +61,15 @@ action start_afresh() {
 
   // Another tab may choose another tile while the question is open.
   puzzle = copy studio.puzzle
-  if not bench.is_finished {
-    detail = "You'll begin again from {studio.tile.history[0].word()}, on new clay."
-    is_sure = await dialog.confirm(
-      "Scrap this tile?",
-      detail: detail,
-      accept: "Scrap it",
-      decline: "Keep it",
-    )
-    if not is_sure { return }
-  }
-
+  if not await may_scrap() { return }
   studio.start_afresh(puzzle)
   Window.focus("tile")
+}
+
+pub fn may_scrap() -> Bool {
+  if bench.is_finished { return true }
+  detail = "You'll begin again from {studio.tile.history[0].word()}, on new clay."
+  await dialog.confirm("Scrap this tile?", detail: detail, accept: "Scrap it", decline: "Keep it")
 }
 
 // One word of a chain, with the strokes that it added picked out.
