@@ -69,6 +69,8 @@ fn longest_chains(allowed: [Face], rare: Set<Face>) -> List<List<Face>> {
   // All of a chain's faces but the first follow something. So a longest chain is a longest one
   // among those, with one more face in front.
   later = allowed.filter(face => allowed.any(earlier => face.follows(earlier)))
+
+  // Each round leaves out at least one face, so the search ends.
   spec bare = barest(allowed)
   prove allowed.has(bare) and not later.has(bare)
   prove later.size < allowed.size
@@ -85,9 +87,6 @@ fn longest_chains(allowed: [Face], rare: Set<Face>) -> List<List<Face>> {
   var chains = List<List<Face>>()
   for at, first in allowed {
     invariant every chain in chains { is_chain(chain, allowed) and chain.size == rests[0].size + 1 }
-    invariant every i in 0..at {
-      if leads_to(allowed[i], rests[0]) { chains.size > 0 }
-    }
 
     invariant every rival: List<Face> {
       if rival.size > 0
@@ -122,9 +121,6 @@ fn put_in_front(first: Face, rests: [List<Face>], rare: Set<Face>) -> List<Face>
   fitting = rests.filter(rest => rest.is_empty() or rest[0].follows(first))
   plainest = try fitting.min_by(rest => rest.count(face => rare.has(face)))
   prove every rest in fitting { rare_count(plainest, rare) <= rare_count(rest, rare) }
-  prove every rest in rests {
-    if leads_to(first, rest) { rare_count(plainest, rare) <= rare_count(rest, rare) }
-  }
 
   prove rare_count([first] + plainest, rare) == Int(rare.has(first)) + rare_count(plainest, rare)
   prove every rival: List<Face> {
@@ -145,7 +141,7 @@ spec fn has_match(chains: [List<Face>], rival: [Face], rare: Set<Face>) -> Bool 
   }
 }
 
-// Some face follows none of the others. So each round of the search leaves one out, and it ends.
+// A face that follows none of the others.
 spec fn barest(faces: [Face]) -> Face {
   require faces.size > 0
   claim faces.has(result)

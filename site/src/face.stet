@@ -136,17 +136,11 @@ pub fn Face.scratches_since(self, earlier: Face) -> List<Scratch> {
 
   var scratches = List<Scratch>()
   for space in 0..space_count {
-    invariant every scratch in scratches {
-      scratch.space < space and @bears(scratch) and not earlier.bears(scratch)
-    }
-
     invariant every scratch: Scratch {
       if scratch.space < space and @bears(scratch) and not earlier.bears(scratch) {
         scratches.has(scratch)
       }
     }
-
-    invariant is_in_cutting_order(scratches)
 
     added = @glyphs[space].minus(earlier.glyphs[space])
     scratches.append(added.strokes().map(stroke => Scratch { space, stroke }))

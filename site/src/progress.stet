@@ -89,9 +89,6 @@ pub fn Progress.cut(edit self, puzzle: Puzzle, next: Face) -> Bool {
 
   patterns = patterns_of(tile)
   prove puzzle.fresh.may_grow_into(tile.history)
-  prove if recut(puzzle, patterns) returns again {
-    again.history == tile.history and again.is_finished() == tile.is_finished()
-  }
 
   if tile.is_finished() and tile.history.size >= @record(puzzle) { @best[puzzle.start] = patterns }
   @working[puzzle.start] = patterns
