@@ -6,7 +6,10 @@ import ./puzzles { Puzzle }
 
 pub var shelf = puzzles.all()
 
-live saved = storage.slot("progress", Progress {})
+// Of the browser's areas, only :unsent outlasts a crash. Earlier versions saved in :local, and what
+// they left there stands in until the first save.
+live saved_earlier = storage.slot("progress", Progress {})
+live saved = storage.slot("progress", @saved_earlier.value, area: :unsent)
 live chosen = storage.slot<Text>("chosen", "")
 
 pub live progress = @saved.value

@@ -1,4 +1,4 @@
-import test_tabs { open_blank_tab, open_tab }
+import test_tabs { open_tab }
 import ./player { advice, cut_all, press_all, reading }
 
 with test_tabs
@@ -20,21 +20,24 @@ test "two tabs cut the same tile, and a sketch for a word that has gone is dropp
 }
 
 test "the game goes on when storage is unreadable or full" {
-  tab = open_blank_tab()
-  tab.store(:local, "progress", "not JSON")
-  tab.visit("/")
+  tab = open_tab("/")
+  tab.store(each(:unsent, :local), "progress", "not JSON")
+  tab.reload()
   tab.set_storage_full(true)
   cut_all(tab, ".POX. .BOX.")
   expect reading(tab) == "BOX"
 }
 
-test "tiles that were saved on an earlier visit are still read" {
-  tab = open_blank_tab()
+test "tiles that were saved on an earlier visit are still read, and outlast the next save" {
+  tab = open_tab("/")
   tab.store(
-    :local,
+    each(:unsent, :local),
     "progress",
     `{"working":{".FOX.":[".POX."]},"best":{".FOX.":[".FOXY",".BOXY"]}}`,
   )
-  tab.visit("/")
+  tab.reload()
   expect reading(tab) == "POX" and tab.is_visible("FOX 3 of 4")
+  cut_all(tab, ".BOX.")
+  tab.reload()
+  expect reading(tab) == "BOX" and tab.is_visible("FOX 3 of 4")
 }
