@@ -74,3 +74,23 @@ test "the tile that's scrapped is the one that was asked about, whatever another
   first.click("Scrap it")
   expect first.texts(css("#shelf li"))[..2] == ["FOX 1 of 4", "AFT 2 of 5"]
 }
+
+test "agreeing to scrap a tile doesn't scrap words that another tab has cut since" {
+  (first, second) = (open_tab("/"), open_tab("/"))
+  cut_all(first, ".POX.")
+  first.click("Start a fresh tile")
+  cut_all(second, ".BOX.")
+  first.click("Scrap it")
+  expect reading(first) == "BOX" and reading(second) == "BOX"
+}
+
+test "a tab that still shows a finished tile doesn't scrap the one that has taken its place" {
+  tab = open_tab("/")
+  cut_all(tab, "EPOXY")
+  newer = `{"working":{".FOX.":[".POX.",".BOX."]},"best":{".FOX.":["EPOXY"]}}`
+  tab.store(:unsent, "progress", newer, is_heard: false)
+  tab.click("Start a fresh tile")
+  expect reading(tab) == "BOX"
+  tab.reload()
+  expect reading(tab) == "BOX"
+}
