@@ -2,6 +2,7 @@
 import icons { Icon }
 import widgets/dialog
 import ./keys
+import ./progress { Progress }
 import ./sound
 import ./studio
 import ./views/help { Help }
@@ -10,7 +11,8 @@ import ./views/shelf { Shelf }
 import ./views/workbench { Workbench }
 
 // A tile is only scrapped if it's finished, or the player has agreed.
-claim before studio.start_afresh(_) { readings.may_scrap returned true }
+claim before studio.start_afresh(_, seen) { seen.is_finished() or dialog.confirm returned true }
+claim never uses Progress.start_afresh except [studio.start_afresh]
 
 view Page() {
   var shows_help = false

@@ -95,8 +95,17 @@ pub fn Progress.cut(edit self, puzzle: Puzzle, next: Face) -> Bool {
   true
 }
 
-pub fn Progress.start_afresh(edit self, puzzle: Puzzle) {
-  claim @tile(puzzle).history == puzzle.fresh.history
+// `seen` is the tile that the player meant. Another tab may have changed the saved one since.
+pub fn Progress.start_afresh(edit self, puzzle: Puzzle, seen: Tile) {
+  spec was = (old self).tile(puzzle)
+  claim if was.history == seen.history {
+    @tile(puzzle).history == puzzle.fresh.history
+  } else {
+    identical(self, old self)
+  }
+
+  // No word is thrown away unseen.
+  claim every face in was.history { seen.history.has(face) or @tile(puzzle).history.has(face) }
   claim identical(@best_tile(puzzle), (old self).best_tile(puzzle))
   claim @differs_only_in(old self, puzzle)
 

@@ -5,7 +5,7 @@ fn fox() -> Puzzle {
 }
 
 fn play_afresh(edit progress: Progress, patterns: Str) {
-  progress.start_afresh(fox())
+  progress.start_afresh(fox(), progress.tile(fox()))
   for face in faces_of(patterns) { expect progress.cut(fox(), face) }
 }
 
@@ -59,7 +59,7 @@ test "two tiles agree with plain lists of words, through saving and loading" (
         if fits and word == :boxy and words.size >= best[place].size { best[place] = words }
       }
       :start_afresh => {
-        progress.start_afresh(shelf[place])
+        progress.start_afresh(shelf[place], progress.tile(shelf[place]))
         words.truncate(1)
       }
     }

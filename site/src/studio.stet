@@ -3,6 +3,7 @@ import storage
 import ./face { Face }
 import ./progress { Progress }
 import ./puzzles { Puzzle }
+import ./tile { Tile }
 
 pub var shelf = puzzles.all()
 
@@ -23,7 +24,9 @@ pub fn cut(next: Face) -> Bool {
   @saved.change(it => it.cut(current, next))
 }
 
-pub fn start_afresh(choice: Puzzle) { @saved.change(it => it.start_afresh(choice)) }
+pub fn start_afresh(choice: Puzzle, seen: Tile) {
+  @saved.change(it => it.start_afresh(choice, seen))
+}
 
 pub fn choose(choice: Puzzle) { @chosen.set(choice.start) }
 

@@ -5,6 +5,7 @@ import ../face { Face }
 import ../bench
 import ../playback
 import ../studio
+import ../tile { Tile }
 import ./glyph_icon { GlyphIcon }
 
 pub view Readings() {
@@ -59,16 +60,17 @@ view Solution() {
 action start_afresh() {
   skip if running
 
-  // Another tab may choose another tile while the question is open.
+  // Another tab may change either of these while the question is open.
   puzzle = copy studio.puzzle
-  if not await may_scrap() { return }
-  studio.start_afresh(puzzle)
+  seen = copy studio.tile
+  if not await may_scrap(seen) { return }
+  studio.start_afresh(puzzle, seen)
   Window.focus("tile")
 }
 
-pub fn may_scrap() -> Bool {
-  if bench.is_finished { return true }
-  detail = "You'll begin again from {studio.tile.history[0].word()}, on new clay."
+fn may_scrap(seen: Tile) -> Bool {
+  if seen.is_finished() { return true }
+  detail = "You'll begin again from {seen.history[0].word()}, on new clay."
   await dialog.confirm("Scrap this tile?", detail: detail, accept: "Scrap it", decline: "Keep it")
 }
 
