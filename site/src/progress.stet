@@ -109,7 +109,7 @@ pub fn Progress.start_afresh(edit self, puzzle: Puzzle, seen: Tile) {
   claim identical(@best_tile(puzzle), (old self).best_tile(puzzle))
   claim @differs_only_in(old self, puzzle)
 
-  @working[puzzle.start] = []
+  if @tile(puzzle).history == seen.history { @working[puzzle.start] = [] }
 }
 
 // The patterns are those of a history's words, after its first.
