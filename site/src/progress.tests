@@ -1,4 +1,4 @@
-import ./helpers { face_of, faces_of, small_tile }
+import ./helpers { face_of, faces_of, lexicon_of, small_tile }
 
 fn fox() -> Puzzle {
   Puzzle.of(1, ".FOX.", small_tile().lexicon) else panic("FOX is listed")
@@ -26,6 +26,30 @@ test "saved words are kept only as far as the rules allow them" {
   progress.best = progress.working
   expect progress.tile(fox()).history == faces_of(".FOX. .POX.")
   expect progress.best_tile(fox()) is none
+}
+
+// FOX, in a later version of the game that has these words.
+fn fox_among(patterns: Str) -> Puzzle {
+  Puzzle.of(1, ".FOX.", lexicon_of(patterns)) else panic("FOX is listed")
+}
+
+test "a best tile isn't lost to a shorter one when a new word can follow it" {
+  var progress = Progress {}
+  earlier = fox_among(".FOX. .POX. .BOX. EPOXY")
+  for face in faces_of(".POX. .BOX.") { expect progress.cut(earlier, face) }
+
+  later = fox_among(".FOX. .POX. .BOX. EPOXY .BOXY")
+  progress.start_afresh(later, progress.tile(later))
+  expect progress.cut(later, face_of("EPOXY"))
+  expect progress.best_tile(later)?.history == faces_of(".FOX. .POX. .BOX.")
+}
+
+test "dropping a word from the list doesn't take back the words that were cut after it" {
+  var progress = Progress {}
+  play_afresh(edit progress, ".POX. .BOX. .BOXY")
+  later = fox_among(".FOX. .BOX. .BOXY")
+  expect progress.tile(later).history == faces_of(".FOX. .BOX. .BOXY")
+  expect progress.best_tile(later)?.history == faces_of(".FOX. .BOX. .BOXY")
 }
 
 // The small tile's words, and those that can follow each, as worked out by hand.
