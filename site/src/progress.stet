@@ -58,6 +58,22 @@ pub proof fn other_tiles_are_left_alone(
   claim identical(now.best_tile(other), earlier.best_tile(other))
 }
 
+// `saved` may have been cut under any word list. It's read back with each word that's still listed.
+pub proof fn words_outlast_their_list(progress: Progress, puzzle: Puzzle, saved: Tile) {
+  require saved.history[0] == puzzle.fresh.history[0]
+  claim if progress.working.get(puzzle.start) is some(patterns) and spell(patterns, saved.history) {
+    progress.tile(puzzle).history == still_listed(saved.history, puzzle)
+  }
+
+  claim if progress.best.get(puzzle.start) is some(patterns) and spell(patterns, saved.history) {
+    progress.best_tile(puzzle)?.history == still_listed(saved.history, puzzle)
+  }
+}
+
+spec fn still_listed(history: [Face], puzzle: Puzzle) -> [Face] {
+  history.filter(face => puzzle.fresh.lexicon.faces.has(face))
+}
+
 // Returns false if the cut is refused.
 pub fn Progress.cut(edit self, puzzle: Puzzle, next: Face) -> Bool {
   spec was = (old self).tile(puzzle)
