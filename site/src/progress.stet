@@ -18,13 +18,13 @@ pub fn Progress.tile(self, puzzle: Puzzle) -> Tile {
   recut(puzzle, @working.get(puzzle.start) else return puzzle.fresh)
 }
 
+// It was finished when it was saved, though a word that's been listed since may follow it.
 pub fn Progress.best_tile(self, puzzle: Puzzle) -> Tile? {
   claim terminates
   claim never panics
-  claim if result is some(best) { puzzle.began(best) and best.is_finished() }
+  claim if result is some(best) { puzzle.began(best) }
 
-  tile = recut(puzzle, try @best.get(puzzle.start))
-  if tile.is_finished() { tile } else { none }
+  recut(puzzle, try @best.get(puzzle.start))
 }
 
 pub fn Progress.is_mastered(self, puzzle: Puzzle) -> Bool {
@@ -70,6 +70,13 @@ pub proof fn words_outlast_their_list(progress: Progress, puzzle: Puzzle, saved:
   }
 }
 
+// The history begins at the puzzle's start and only adds strokes, whether or not its words are
+// listed.
+spec fn grows_from(history: [Face], puzzle: Puzzle) -> Bool {
+  history.first() == puzzle.fresh.history[0]
+    and every i in 1..history.size { history[i].builds_on(history[i - 1]) }
+}
+
 spec fn still_listed(history: [Face], puzzle: Puzzle) -> [Face] {
   history.filter(face => puzzle.fresh.lexicon.faces.has(face))
 }
@@ -85,6 +92,14 @@ pub fn Progress.cut(edit self, puzzle: Puzzle, next: Face) -> Bool {
   }
 
   claim @differs_only_in(old self, puzzle)
+
+  // What's saved spells out the tile, so that another version can read it too.
+  claim if result {
+    @working.get(puzzle.start) is some(saved)
+      and spell(saved, was.history + [next])
+      and (@best.get(puzzle.start) == saved
+        or @best.get(puzzle.start) == (old @best).get(puzzle.start))
+  }
 
   // A best tile is never lost, and never gets shorter.
   claim if (old self).best_tile(puzzle) is some(earlier) and @best_tile(puzzle) returns now {
@@ -104,7 +119,7 @@ pub fn Progress.cut(edit self, puzzle: Puzzle, next: Face) -> Bool {
   if not tile.cut(next) { return false }
 
   patterns = patterns_of(tile)
-  prove puzzle.fresh.may_grow_into(tile.history)
+  prove grows_from(tile.history, puzzle) and still_listed(tile.history, puzzle) == tile.history
 
   if tile.is_finished() and tile.history.size >= @record(puzzle) { @best[puzzle.start] = patterns }
   @working[puzzle.start] = patterns
@@ -144,21 +159,27 @@ fn patterns_of(tile: Tile) -> List<Text> {
   tile.history[1..].map(face => face.pattern())
 }
 
+// A word that can't be cut is passed over, since the later ones still have its scratches.
 fn recut(puzzle: Puzzle, patterns: [Text]) -> Tile {
   claim terminates
   claim never panics
   claim puzzle.began(result)
   claim every chain: List<Face> {
-    if puzzle.fresh.may_grow_into(chain) and spell(patterns, chain) { result.history == chain }
+    if spell(patterns, chain) and grows_from(chain, puzzle) {
+      result.history == still_listed(chain, puzzle)
+    }
   }
 
   var tile = puzzle.fresh
   for at, pattern in patterns {
-    invariant puzzle.began(tile) and tile.history.size == at + 1
-    invariant every i in 0..at { Face.parse(patterns[i]) == tile.history[i + 1] }
+    invariant puzzle.began(tile)
+    invariant every chain: List<Face> {
+      if spell(patterns, chain) and grows_from(chain, puzzle) {
+        tile.history == still_listed(chain[..at + 1], puzzle) and chain[at].keeps(tile.latest())
+      }
+    }
 
-    face = Face.parse(pattern) else break
-    if not tile.cut(face) { break }
+    if Face.parse(pattern) is some(face) { _ = tile.cut(face) }
   }
 
   tile

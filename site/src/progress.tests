@@ -20,12 +20,12 @@ test "the best tile is the longest that was finished" {
   expect progress.tile(fox()).history == faces_of(".FOX. .POX. .BOX.")
 }
 
-test "saved words are kept only as far as the rules allow them" {
+test "a saved word that the rules don't allow is left out" {
   var progress = Progress {}
   progress.working[".FOX."] = [".POX.", each(".FOXY", ".ROX.", "nonsense"), ".BOXY"]
   progress.best = progress.working
-  expect progress.tile(fox()).history == faces_of(".FOX. .POX.")
-  expect progress.best_tile(fox()) is none
+  expect progress.tile(fox()).history == faces_of(".FOX. .POX. .BOXY")
+  expect progress.best_tile(fox())?.history == faces_of(".FOX. .POX. .BOXY")
 }
 
 // FOX, in a later version of the game that has these words.
