@@ -59,3 +59,23 @@ test "on a phone, an interrupted touch and a second finger draw nothing, and a s
   tab.finger_up()
   expect tab.is_enabled("Cut POX")
 }
+
+test "a D whose bow sags is pencilled without the diagonal beside it" {
+  tab = open_tab("/")
+  drag(tab, [(784.0, 218.0), (784.0, 402.0), (896.0, 310.0)])
+  drag(tab, [(780.0, 225.0), (853.0, 284.0), (896.0, 317.0)])
+  expect advice(tab) == "FOXD isn't in the word list."
+}
+
+test "pencil that's rubbed out during a drag doesn't come back" {
+  tab = open_tab("/")
+  (tile, unit) = (css("#tile"), scale(tab))
+  tab.point_at(tile, 386.0 * unit, 218.0 * unit)
+  tab.pointer_down()
+  tab.point_at(tile, 330.0 * unit, 310.0 * unit)
+  expect tab.is_enabled("Cut POX")
+  tab.press("escape")
+  tab.point_at(tile, 330.0 * unit, 330.0 * unit)
+  tab.pointer_up()
+  expect tab.is_disabled("Rub out")
+}
