@@ -2,8 +2,10 @@
 import ./alphabet { Letter }
 import ./face { Face, Scratch }
 import ./playback
+import ./point { Point }
 import ./sketch { Sketch }
 import ./studio
+import ./tracing { Trail }
 
 pub var sketch = Sketch.blank(studio.tile.face())
 
@@ -38,9 +40,9 @@ pub fn write(letter: Letter) {
   @misfit = if @sketch.write(letter, @face) { none } else { letter }
 }
 
-pub fn draw(scratches: [Scratch]) {
+pub fn draw(edit trail: Trail, point: Point) {
   @misfit = none
-  for scratch in scratches { @sketch.draw(scratch, @face) }
+  trail.draw_to(point, edit @sketch, @face)
 }
 
 pub fn toggle(scratch: Scratch) {

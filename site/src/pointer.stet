@@ -30,8 +30,7 @@ pub fn down(event: PointerEvent) {
 pub fn move(event: PointerEvent) {
   if edit @press is some(press) {
     if press.pointer_id != event.id { return }
-    press.trail.move_to(position(event))
-    bench.draw(press.trail.traced())
+    bench.draw(edit press.trail, position(event))
   } else if not event.touch {
     @resting_at = position(event)
   }

@@ -1,8 +1,9 @@
 // Works out which strokes a pointer means.
-import ./face { Scratch, Space, space_count }
+import ./face { Face, Scratch, Space, space_count }
 import ./glyph { Stroke }
 import ./layout
 import ./point { Line, Point }
+import ./sketch { Sketch }
 
 // How far a pointer may stray from a stroke.
 const reach = 27.0
@@ -18,14 +19,16 @@ pub type Trail { pub readonly points: List<Point> }
 
 pub fn Trail.new(start: Point) -> Trail { Trail { points: [start] } }
 
-pub fn Trail.move_to(edit self, point: Point) {
+// Follows the pointer, and pencils in what it traces.
+pub fn Trail.draw_to(edit self, point: Point, edit sketch: Sketch, cut: Face) {
   if (point - @points[@points.size - 1]).length() >= shortest_move { @points.push(point) }
+  for scratch in @traced() { sketch.draw(scratch, cut) }
 }
 
 pub fn Trail.is_tap(self) -> Bool { @points.size == 1 }
 
 // The strokes that the trail has run along, nearly from end to end. Crossing one doesn't count.
-pub fn Trail.traced(self) -> List<Scratch> {
+fn Trail.traced(self) -> List<Scratch> {
   moves = List.filled_by(@points.size - 1, i => Line { from: @points[i], to: @points[i + 1] })
   var traced = List<Scratch>()
   for space in 0..space_count {

@@ -1,13 +1,22 @@
-// Drags through the points, in many small moves, as a hand would.
-fn strokes_along(points: [Point]) -> List<Stroke> {
-  var trail = Trail(points[0])
-  for i in 1..points.size {
-    for step in 1..=30 {
-      trail.move_to(Line { from: points[i - 1], to: points[i] }.at(F64(step) / 30.0))
-    }
+import ./glyph { Glyph }
+
+// The points of a drag through these corners, in many small moves, as a hand would make it.
+fn small_moves(corners: [Point]) -> List<Point> {
+  var points = List<Point>()
+  for i in 1..corners.size {
+    line = Line { from: corners[i - 1], to: corners[i] }
+    for step in 1..=30 { points.push(line.at(F64(step) / 30.0)) }
   }
 
-  trail.traced().map(scratch => scratch.stroke)
+  points
+}
+
+// The strokes that are in the pencil after a drag. `earlier` is what the middle space had before.
+fn strokes_along(corners: [Point], earlier: Glyph = Glyph {}) -> List<Stroke> {
+  var sketch = Sketch {}, trail = Trail(corners[0])
+  sketch.pencil.glyphs[2] = earlier
+  for point in small_moves(corners) { trail.draw_to(point, edit sketch, Face {}) }
+  sketch.pencil.scratches().map(scratch => scratch.stroke)
 }
 
 fn strokes_through(dots: [(Int, Int)]) -> List<Stroke> {
@@ -16,15 +25,37 @@ fn strokes_through(dots: [(Int, Int)]) -> List<Stroke> {
 
 type Slip = Int where -7 <= it <= 7
 
-test "an unsteady drag along a stroke, either way, traces it and no other" (
+fn unsteady_ends(stroke: Stroke, slips: [Slip; 4]) -> List<Point> {
+  line = layout.line_of(Scratch { space: 2, stroke })
+  [line.from + Point(F64(slips[0]), F64(slips[1])), line.to + Point(F64(slips[2]), F64(slips[3]))]
+}
+
+test "an unsteady drag along a stroke, either way, pencils in that one and changes no other" (
+  slips: [Slip; 4],
+  earlier: Glyph,
+) {
+  for stroke in Stroke.all {
+    ends = unsteady_ends(stroke, slips)
+    for corners in [ends, ends.reversed()] {
+      expect strokes_along(corners) == [stroke]
+      expect strokes_along(corners, earlier) == earlier.plus(Glyph.of([stroke])).strokes()
+    }
+  }
+}
+
+test "a drag doesn't bring back a stroke that's been rubbed out" (
   stroke: Stroke,
   slips: [Slip; 4],
 ) {
-  line = layout.line_of(Scratch { space: 2, stroke })
-  from = line.from + Point(F64(slips[0]), F64(slips[1]))
-  to = line.to + Point(F64(slips[2]), F64(slips[3]))
-  expect strokes_along([from, to]) == [stroke]
-  expect strokes_along([to, from]) == [stroke]
+  ends = unsteady_ends(stroke, slips)
+  var sketch = Sketch {}, trail = Trail(ends[0]), times_pencilled = 0
+  for point in small_moves(ends) {
+    trail.draw_to(point, edit sketch, Face {})
+    if sketch.pencil.has(Scratch { space: 2, stroke }) { times_pencilled += 1 }
+    sketch = Sketch {}
+  }
+
+  expect times_pencilled == 1
 }
 
 test "a letter can be drawn without lifting the pencil" {
