@@ -45,11 +45,14 @@ pub fn Sketch.draw(edit self, scratch: Scratch, cut: Face) {
   if not cut.has(scratch) { glyph = glyph.plus(Glyph.of([scratch.stroke])) }
 }
 
-pub fn Sketch.toggle(edit self, scratch: Scratch, cut: Face) {
-  if not @pencil.has(scratch) { return @draw(scratch, cut) }
+pub fn Sketch.rub_out(edit self, scratch: Scratch) {
   @cursor = scratch.space
   edit glyph = @pencil.glyphs[scratch.space]
   glyph = glyph.minus(Glyph.of([scratch.stroke]))
+}
+
+pub fn Sketch.toggle(edit self, scratch: Scratch, cut: Face) {
+  if @pencil.has(scratch) { @rub_out(scratch) } else { @draw(scratch, cut) }
 }
 
 // Pencils in a letter and moves on. It returns false if the letter lacks a stroke that's cut there.

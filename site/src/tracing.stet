@@ -14,15 +14,27 @@ const shortest_move = 16.0
 // This is the cosine of about 35 degrees.
 const least_alignment = 0.82
 
-// The path that a pressed pointer has taken.
-pub type Trail { pub readonly points: List<Point> }
+// The path that a pressed pointer has taken. `added` has the pencil marks that are its own.
+pub type Trail { pub readonly points: List<Point>, added: Set<Scratch> = Set() }
 
 pub fn Trail.new(start: Point) -> Trail { Trail { points: [start] } }
 
-// Follows the pointer, and pencils in what it traces.
+// Follows the pointer, and pencils in each stroke as it's traced. A mark of its own is rubbed out
+// again if it turns out to have been the start of a longer stroke.
 pub fn Trail.draw_to(edit self, point: Point, edit sketch: Sketch, cut: Face) {
-  if (point - @points[@points.size - 1]).length() >= shortest_move { @points.push(point) }
-  for scratch in @traced() { sketch.draw(scratch, cut) }
+  if (point - @points[@points.size - 1]).length() < shortest_move { return }
+  was = @traced()
+  @points.push(point)
+  now = @traced()
+
+  for scratch in was {
+    if not now.has(scratch) and @added.has(scratch) { sketch.rub_out(scratch) }
+  }
+
+  for scratch in now.filter(it => not was.has(it)) {
+    if not sketch.pencil.has(scratch) { @added.add(scratch) }
+    sketch.draw(scratch, cut)
+  }
 }
 
 pub fn Trail.is_tap(self) -> Bool { @points.size == 1 }
