@@ -90,6 +90,21 @@ test "the tile and the rack fit on a phone, and on a small laptop" {
   expect not tab.overflows_horizontally(css("html"))
 }
 
+test "in a short window, the rack stays under the finger, and Enter still cuts" {
+  (width, height) = each((844, 390), (375, 553))
+  tab = open_tab("/")
+  tab.resize(width, height)
+  tab.focus("Next space")
+  rack = tab.bounding_box(css(".rack"))
+  for key in ["Next space", "Previous space", "P"] {
+    tab.tap(key)
+    expect tab.bounding_box(css(".rack")) == rack
+  }
+
+  tab.press("enter")
+  expect reading(tab) == "POX"
+}
+
 test "a saved picture is of the finished tile, even while an earlier word is showing" {
   tab = open_tab("/")
   cut_all(tab, ".POX. EPOXY")
