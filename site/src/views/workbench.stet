@@ -1,4 +1,5 @@
 // The tile that's being worked on, and the tools under it.
+import browser
 import icons { Icon }
 import ../advice
 import ../bench
@@ -13,20 +14,27 @@ import ./tile_picture { TilePicture }
 pub view Workbench() {
   <section class="workbench" aria-label="Workbench">
     <WorkingTile/>
-    // After a click on a tool, Enter should cut the word and not press that tool again.
-    <div
-      class="tools"
-      role="presentation"
-      on.click={if event.click_count > 0 { Window.focus("tile") }}
-    >
-      <div class="toolbar">
+    <div class="tools">
+      // After a click on a tool, Enter should cut the word and not press that tool again.
+      <div
+        class="toolbar"
+        role="presentation"
+        on.click={if event.click_count > 0 { Window.focus("tile") }}
+      >
         <p id="advice" role="status">{advice.sentence}</p>
         if bench.is_finished { <FinishedButtons/> } else { <CuttingButtons/> }
       </div>
-      if not bench.is_finished { <Rack/> }
+      if not bench.is_finished {
+        <div role="presentation" on.click={if event.click_count > 0 { focus_tile_in_place() }}>
+          <Rack/>
+        </div>
+      }
     </div>
   </section>
 }
+
+// One letter follows another, so the rack has to stay where it is, even if the tile is out of view.
+fn focus_tile_in_place() { document.element("canvas#tile").focus(prevent_scroll: true) }
 
 view WorkingTile() {
   live guides = Guides {
