@@ -17,6 +17,16 @@ test "each tile keeps its own scratches, and the chosen one is remembered" {
   expect reading(tab) == "POX"
 }
 
+test "holding Enter on the shelf doesn't cut the word that's in pencil" {
+  tab = open_tab("/")
+  tab.press("p")
+  tab.focus("FOX 1 of 4")
+  tab.key_down("enter")
+  tab.key_repeat("enter")
+  tab.key_up("enter")
+  expect reading(tab) == "FOX" and tab.is_enabled("Cut POX")
+}
+
 test "a tile's picture on the shelf has its scratches" {
   tab = open_tab("/")
   thumbnail = "#shelf li:first-child canvas"
