@@ -60,6 +60,24 @@ test "Enter cuts after a click on a letter, but presses a button that was tabbed
   expect reading(tab) == "POX" and tab.is_disabled("Rub out")
 }
 
+test "wherever the focus is, a word is cut by a new press of Enter, and not by a held one" {
+  tab = open_tab("/")
+  tab.key_down("enter")
+  tab.press("p")
+
+  // This button is disabled once it's pressed, which leaves nothing with the focus.
+  if each(false, true) {
+    tab.press_in("Rub out", "space")
+    tab.fire_event("P", "click")
+  }
+
+  tab.key_repeat("enter")
+  tab.key_up("enter")
+  expect reading(tab) == "FOX"
+  tab.press("enter")
+  expect reading(tab) == "POX"
+}
+
 test "a tile is finished only when no word can follow" {
   tab = open_tab("/")
   cut_all(tab, ".BOX.")
