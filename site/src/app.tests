@@ -64,13 +64,9 @@ test "wherever the focus is, a word is cut by a new press of Enter, and not by a
   tab = open_tab("/")
   tab.key_down("enter")
   tab.press("p")
-
-  // This button is disabled once it's pressed, which leaves nothing with the focus.
-  if each(false, true) {
-    tab.press_in("Rub out", "space")
-    tab.fire_event("P", "click")
-  }
-
+  is_on_tile = each(true, false)
+  if not is_on_tile { tab.click(css("h1")) }
+  expect tab.is_focused(css("#tile")) == is_on_tile
   tab.key_repeat("enter")
   tab.key_up("enter")
   expect reading(tab) == "FOX"

@@ -19,7 +19,7 @@ pub fn press(event: KeyEvent) {
 
   // Enter isn't among the commands, since a button that has the focus needs it.
   if event.key == "Enter" and event.target_is_self {
-    bench.cut()
+    enter(event)
   } else if Letter.parse(event.key) is some(letter) {
     bench.write(letter)
   } else {
@@ -27,6 +27,11 @@ pub fn press(event: KeyEvent) {
   }
 
   Window.focus("tile")
+}
+
+// A cut is for good, so it takes a new press. A held key may have been meant for something else.
+pub fn enter(event: KeyEvent) {
+  if not event.repeat { bench.cut() }
 }
 
 fn run(action: Action) {

@@ -3,6 +3,7 @@ import browser
 import icons { Icon }
 import ../advice
 import ../bench
+import ../keys
 import ../paint/postcard
 import ../playback
 import ../pointer
@@ -57,7 +58,7 @@ view WorkingTile() {
     aria-label="A clay tile that reads {@scene.face().word()}"
     tabindex="0"
     class.workable={not bench.is_finished}
-    on.keydown.enter={bench.cut()}
+    on.keydown.enter={keys.enter(event)}
     on.pointerdown={pointer.down(event)}
     on.pointermove={pointer.move(event)}
     on.pointerup={pointer.up(event)}
