@@ -36,7 +36,7 @@ test "strokes are cut one after another" {
 test "with reduced motion, a word's strokes appear all at once" {
   tab = open_game()
   tab.set_reduced_motion(true)
-  tab.reload()
+  if each(true, false) { tab.reload() }
   cut_all(tab, ".BOX.")
   expect surface_at(tab, player.foot_of_e) == :clay
 }
