@@ -1,5 +1,4 @@
 // Plays the cutting of a word, and the replay of a finished tile. It only changes what's shown.
-import ./display
 import ./face { Face }
 import ./sound
 import ./studio
@@ -47,7 +46,8 @@ action play(reels: List<Reel>) {
     var needle: Needle? = none
     while frame_of(reel, history, seconds) is some(next) {
       still = Frame { word_count: next.word_count }
-      @showing = Showing { history, frame: if display.prefers_stillness { still } else { next } }
+      prefers_stillness = Window.matches_media("(prefers-reduced-motion: reduce)")
+      @showing = Showing { history, frame: if prefers_stillness { still } else { next } }
       sound_move(needle, next.needle(history))
       needle = next.needle(history)
       now = await Window.next_frame()
