@@ -10,7 +10,7 @@ import os from "node:os";
 import path from "node:path";
 import { setTimeout as sleep } from "node:timers/promises";
 
-const { SITE, PORT, SKIP_FILE, CHROME_PATH = "chromium" } = process.env;
+const { SITE, SKIP_FILE, STET_NO_BROWSER_SANDBOX, CHROME_PATH = "chromium" } = process.env;
 if (spawnSync(CHROME_PATH, ["--version"]).error) {
   fs.writeFileSync(SKIP_FILE, "Chromium wasn't found on PATH, or by CHROME_PATH.");
   process.exit(0);
@@ -26,18 +26,15 @@ const server = http.createServer((request, response) => {
 // Opens the game, takes the steps, and then kills the browser with no warning.
 async function visitAndCrash(profile, steps) {
   const flags = ["--headless", "--remote-debugging-pipe", `--user-data-dir=${profile}`];
-
-  // As for the page tests, Chromium's sandbox is left off on request, and root can't have one.
-  if (process.env.STET_NO_BROWSER_SANDBOX || process.getuid() === 0) flags.push("--no-sandbox");
+  if (STET_NO_BROWSER_SANDBOX === "1") flags.push("--no-sandbox");
   const stdio = ["ignore", "ignore", "ignore", "pipe", "pipe"];
   const browser = spawn(CHROME_PATH, flags, { detached: true, stdio });
-  const kill = () => process.kill(-browser.pid, "SIGKILL");
-  const watchdog = setTimeout(kill, 120_000);
+  const stuck = sleep(120_000, null, { ref: false }).then(() => assert.fail("Chromium is stuck."));
   try {
-    await steps(await openGame(commandSender(browser.stdio[3], browser.stdio[4])));
+    const send = commandSender(browser.stdio[3], browser.stdio[4]);
+    await Promise.race([openGame(send).then(steps), stuck]);
   } finally {
-    clearTimeout(watchdog);
-    kill();
+    process.kill(-browser.pid, "SIGKILL");
     await once(browser, "exit");
   }
 }
@@ -60,7 +57,8 @@ function commandSender(input, output) {
 }
 
 async function openGame(send) {
-  const { targetId } = await send("Target.createTarget", { url: `http://127.0.0.1:${PORT}/` });
+  const url = `http://127.0.0.1:${server.address().port}/`;
+  const { targetId } = await send("Target.createTarget", { url });
   const { sessionId } = await send("Target.attachToTarget", { targetId, flatten: true });
   const expression = `[...document.querySelectorAll("#readings .word")].map((it) => it.textContent)`;
   const words = async () => {
@@ -82,7 +80,7 @@ async function openGame(send) {
   };
 }
 
-server.listen(PORT, "127.0.0.1").unref();
+await once(server.listen(0, "127.0.0.1"), "listening");
 const profile = fs.mkdtempSync(path.join(os.tmpdir(), "one-more-scratch-"));
 try {
   await visitAndCrash(profile, async (game) => {
