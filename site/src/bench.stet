@@ -1,20 +1,19 @@
 // What the player is doing to the tile. None of it is saved until a word is cut.
 import ./alphabet { Letter }
+import ./draft { Draft }
 import ./face { Face, Scratch }
 import ./playback
 import ./point { Point }
-import ./sketch { Sketch }
 import ./studio
 import ./tracing { Trail }
 
-pub var sketch = Sketch.blank(studio.tile.face())
-
-// The letter that was just tried in the cursor's space, if it didn't fit.
-pub var misfit: Letter? = none
+var draft = Draft(studio.tile)
 
 // The pencil marks that the last hint left.
 var hinted: Face? = none
 
+pub live sketch = @draft.sketch
+pub live misfit = @draft.misfit
 pub live is_showing_hint = @hinted == @sketch.pencil
 pub live face = studio.tile.face()
 pub live is_finished = studio.tile.is_finished()
@@ -36,40 +35,28 @@ task clear_old_sketch {
   rub_out()
 }
 
-pub fn write(letter: Letter) {
-  @misfit = if @sketch.write(letter, @face) { none } else { letter }
-}
+pub fn type_letter(letter: Letter) { @draft.type_letter(letter) }
+
+pub fn write(letter: Letter) { @draft.write(letter) }
 
 pub fn draw(edit trail: Trail, point: Point) {
-  @misfit = none
-  trail.draw_to(point, edit @sketch, @face)
+  @draft.revise((edit it, cut) => trail.draw_to(point, edit it, cut))
 }
 
-pub fn toggle(scratch: Scratch) {
-  @misfit = none
-  @sketch.toggle(scratch, @face)
-}
+pub fn toggle(scratch: Scratch) { @draft.revise((edit it, cut) => it.toggle(scratch, cut)) }
 
-pub fn move_cursor(step: Int) {
-  @misfit = none
-  @sketch.move_cursor(step)
-}
+pub fn move_cursor(step: Int) { @draft.revise((edit it, _) => it.move_cursor(step)) }
 
-pub fn back_up() {
-  @misfit = none
-  @sketch.back_up()
-}
+pub fn back_up() { @draft.back_up() }
 
 pub fn rub_out() {
-  @misfit = none
   @hinted = none
-  @sketch = Sketch.blank(@face)
+  @draft = Draft(studio.tile)
 }
 
 pub fn hint() {
   goal = studio.outlook.hint else return
-  @misfit = none
-  @sketch.step_toward(goal, @face)
+  @draft.revise((edit it, cut) => it.step_toward(goal, cut))
   @hinted = @sketch.pencil
 }
 

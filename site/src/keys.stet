@@ -21,7 +21,7 @@ pub fn press(event: KeyEvent) {
   if event.key == "Enter" and event.target_is_self {
     enter(event)
   } else if Letter.parse(event.key) is some(letter) {
-    bench.write(letter)
+    bench.type_letter(letter)
   } else {
     run(@listener.press(event, commands) else return)
   }

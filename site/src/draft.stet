@@ -1,0 +1,113 @@
+// A sketch on a tile, and the letters that were typed to make it.
+import ./alphabet { Letter }
+import ./face { Face, Space, space_count }
+import ./glyph { Glyph }
+import ./sketch { Sketch }
+import ./tile { Tile }
+
+// Letters that were typed one after another, beginning with no pencil and the cursor at `start`.
+// It has those that didn't fit too.
+data Run { start: Space, letters: List<Letter> }
+
+// The face has the run's letters, from the space `first` on, and nothing else.
+spec fn Run.spells(self, face: Face, first: Int) -> Bool {
+  first + @letters.size <= space_count and every space in 0..space_count {
+    if first <= space < first + @letters.size {
+      face.glyphs[space] == @letters[space - first].glyph()
+    } else {
+      face.glyphs[space] == Glyph {}
+    }
+  }
+}
+
+spec fn Run.can_follow_at(self, first: Int, tile: Tile) -> Bool {
+  any word: Face { @spells(word, first) and tile.may_become(word) }
+}
+
+pub type Draft {
+  tile: Tile,
+  pub readonly sketch: Sketch,
+  // The letter that was just tried in the cursor's space, if it didn't fit.
+  pub readonly misfit: Letter? = none,
+  run: Run? = none,
+}
+  // If the run spells a word that can follow, then that word is what a cut would make.
+  claim if @run is some(run) and any first in 0..space_count { run.can_follow_at(first, @tile) } {
+    shown = @sketch.over(@tile.latest())
+    @tile.may_become(shown) and any first in 0..space_count { run.spells(shown, first) }
+  }
+
+pub fn Draft.new(take tile: Tile) -> Draft {
+  claim result.run is none and result.sketch.pencil == Face {}
+
+  Draft { sketch: Sketch.blank(tile.face()), tile }
+}
+
+pub fn Draft.type_letter(edit self, letter: Letter) {
+  // The run has each letter that's typed, whether or not it fits.
+  claim if old @run is some(was) {
+    @run is some(run) and run.start == was.start and run.letters == was.letters + [letter]
+  } else if (old @sketch).pencil == Face {} {
+    @run is some(run) and run.start == (old @sketch).cursor and run.letters == [letter]
+  } else {
+    @run is none
+  }
+
+  if @run is some(run) {
+    @show(Run { ..run, letters: run.letters + [letter] })
+  } else if @sketch.pencil == Face {} {
+    @show(Run { start: @sketch.cursor, letters: [letter] })
+  } else {
+    @write(letter)
+  }
+}
+
+// Takes back the run's last letter, or rubs out a space if there's no run.
+pub fn Draft.back_up(edit self) {
+  claim if old @run is some(was) and was.letters.size > 1 {
+    @run is some(run)
+      and run.start == was.start
+      and run.letters == was.letters[..was.letters.size - 1]
+  } else {
+    @run is none
+  }
+
+  var run = @run else return @revise((edit it, _) => it.back_up())
+  _ = run.letters.pop()
+  @show(run)
+}
+
+// Pencils a letter in the cursor's space, as the rack does.
+pub fn Draft.write(edit self, letter: Letter) {
+  var fits = true
+  @revise((edit it, cut) => fits = it.write(letter, cut))
+  if not fits { @misfit = letter }
+}
+
+// Any change to the pencil or the cursor ends the run, unless it's made by typing. `change` is
+// given the sketch, and the face beneath it.
+pub fn Draft.revise(edit self, change: fn(edit Sketch, Face)) {
+  claim if @sketch == old @sketch { @run == old @run } else { @run is none }
+
+  var sketch = @sketch
+  change(edit sketch, @tile.face())
+  if sketch != @sketch { @run = none }
+  @sketch = sketch
+  @misfit = none
+}
+
+// Draws the pencil afresh from a run. A run with no letters is over.
+fn Draft.show(edit self, take run: Run) {
+  claim if run.letters.is_empty() { @run is none } else { @run == run }
+
+  cut = @tile.face()
+  var sketch = Sketch { cursor: run.start }
+  var misfit: Letter? = none
+  for letter in run.letters {
+    misfit = if sketch.write(letter, cut) { none } else { letter }
+  }
+
+  @sketch = sketch
+  @misfit = misfit
+  @run = if run.letters.is_empty() { none } else { run }
+}
