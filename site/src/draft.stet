@@ -24,6 +24,65 @@ spec fn Run.can_follow_at(self, first: Int, tile: Tile) -> Bool {
   any word: Face { @spells(word, first) and tile.may_become(word) }
 }
 
+// A word starts where its run began if it can, and else as far left as it can.
+spec fn Run.prefers(self, chosen: Int, other: Int) -> Bool {
+  chosen == @start or (other != @start and chosen <= other)
+}
+
+fn Run.face_from(self, first: Space) -> Face? {
+  claim every face: Face { (result == face) == @spells(face, first) }
+
+  if first + @letters.size > space_count { return none }
+  var face = Face {}
+  for i, letter in @letters { face.glyphs[first + i] = letter.glyph() }
+  face
+}
+
+// The space where the run starts, as a word that can follow. It's none if it isn't such a word.
+fn Run.place(self, tile: Tile) -> Space? {
+  claim if result is some(first) { @can_follow_at(first, tile) }
+  claim every first in 0..space_count {
+    if @can_follow_at(first, tile) { result is some(chosen) and @prefers(chosen, first) }
+  }
+
+  if @can_start_at(@start, tile) { return @start }
+  for first in 0..space_count {
+    if @can_start_at(first, tile) { return first }
+  }
+
+  none
+}
+
+fn Run.can_start_at(self, first: Space, tile: Tile) -> Bool {
+  claim result == @can_follow_at(first, tile)
+
+  @face_from(first) is some(word) and tile.allows(word)
+}
+
+// Fills spaces one at a time. The last letter comes back too, if it didn't fit.
+fn Run.written_from(self, first: Space, cut: Face) -> (Sketch, Letter?) {
+  claim if @face_from(first) is some(word) and word.keeps(cut) {
+    result.0.over(cut) == word and result.1 is none
+  }
+
+  var sketch = Sketch { cursor: first }
+  var misfit: Letter? = none
+  for at, letter in @letters {
+    invariant if @face_from(first) is some(word) and word.keeps(cut) {
+      misfit is none
+        and sketch.cursor == min(first + at, space_count - 1)
+        and every space in 0..space_count {
+          cut.glyphs[space].plus(sketch.pencil.glyphs[space])
+            == if space < first + at { word.glyphs[space] } else { cut.glyphs[space] }
+        }
+    }
+
+    misfit = if sketch.write(letter, cut) { none } else { letter }
+  }
+
+  (sketch, misfit)
+}
+
 pub type Draft {
   tile: Tile,
   pub readonly sketch: Sketch,
@@ -35,6 +94,14 @@ pub type Draft {
   claim if @run is some(run) and any first in 0..space_count { run.can_follow_at(first, @tile) } {
     shown = @sketch.over(@tile.latest())
     @tile.may_become(shown) and any first in 0..space_count { run.spells(shown, first) }
+  }
+  // Of the places where that word can stand, it's in the one that the run prefers.
+  claim every other in 0..space_count {
+    if @run is some(run) and run.can_follow_at(other, @tile) {
+      any first in 0..space_count {
+        run.spells(@sketch.over(@tile.latest()), first) and run.prefers(first, other)
+      }
+    }
   }
 
 pub fn Draft.new(take tile: Tile) -> Draft {
@@ -100,13 +167,7 @@ pub fn Draft.revise(edit self, change: fn(edit Sketch, Face)) {
 fn Draft.show(edit self, take run: Run) {
   claim if run.letters.is_empty() { @run is none } else { @run == run }
 
-  cut = @tile.face()
-  var sketch = Sketch { cursor: run.start }
-  var misfit: Letter? = none
-  for letter in run.letters {
-    misfit = if sketch.write(letter, cut) { none } else { letter }
-  }
-
+  (sketch, misfit) = run.written_from(run.place(@tile) else run.start, @tile.face())
   @sketch = sketch
   @misfit = misfit
   @run = if run.letters.is_empty() { none } else { run }

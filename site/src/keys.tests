@@ -1,10 +1,12 @@
-import test_tabs { css, open_tab }
-import ./player { press_all, reading }
+import json
+import test_tabs { BrowserTab, css }
+import ./player { open_silent_game, press_all, reading }
+import ./progress { Progress }
 
 with test_tabs
 
 test "a word that's typed is the one that's cut, even if it starts left of the cursor" {
-  tab = open_tab("/")
+  tab = open_silent_game()
   tab.click("AFT 1 of 5")
   press_all(tab, "c a r t enter")
   expect reading(tab) == "CART" and tab.texts(css("aside h2")) == ["2 of 5 words"]
@@ -14,7 +16,7 @@ test "a word that's typed is the one that's cut, even if it starts left of the c
 }
 
 test "a typed word is ready to cut only if it can follow" {
-  tab = open_tab("/")
+  tab = open_silent_game()
   tab.click("OW 1 of 5")
   press_all(tab, "l o w")
   expect tab.is_visible("Cut LOW")
@@ -25,7 +27,33 @@ test "a typed word is ready to cut only if it can follow" {
 }
 
 test "one letter that makes a word is enough" {
-  tab = open_tab("/")
+  tab = open_silent_game()
   press_all(tab, "p enter")
   expect reading(tab) == "POX"
+}
+
+// The patterns that have been cut on the last tile, as they're saved.
+fn cut_on_if(tab: BrowserTab) -> List<Text> {
+  progress = json.decode<Progress>(tab.stored(:unsent, "progress") else return [])
+  progress.working.get("..IF.") else []
+}
+
+test "a typed word is cut in the place where its run put it" {
+  (keys, pattern) = each(
+    ("e a r", "..EAR"),
+    ("e a r s", ".EARS"),
+    ("e a r s backspace", "..EAR"),
+    ("e a r s backspace escape left e a r", ".EAR."),
+  )
+  tab = open_silent_game()
+  tab.click("IF 1 of 11")
+  press_all(tab, "{keys} enter")
+  expect cut_on_if(tab) == [pattern]
+}
+
+test "letters from the rack only fill spaces one at a time" {
+  tab = open_silent_game()
+  tab.click("AFT 1 of 5")
+  for letter in ["C, which doesn't fit", "A", "R", "T"] { tab.click(letter) }
+  expect tab.is_enabled("Cut ART")
 }

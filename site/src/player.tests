@@ -8,6 +8,13 @@ pub fn open_game() -> BrowserTab {
   tab
 }
 
+// Sound needs Chromium, so a test is quicker without it.
+pub fn open_silent_game() -> BrowserTab {
+  tab = open_game()
+  tab.click("Turn sound off")
+  tab
+}
+
 pub fn press_all(tab: BrowserTab, keys: Str) {
   for key in keys.words() { tab.press(key) }
 }

@@ -15,6 +15,9 @@ pub fn Sketch.blank(cut: Face) -> Sketch {
 // The face that the tile would have if the pencil marks were cut.
 pub fn Sketch.over(self, cut: Face) -> Face {
   claim result.keeps(cut) and result.keeps(@pencil)
+  claim every space in 0..space_count {
+    result.glyphs[space] == cut.glyphs[space].plus(@pencil.glyphs[space])
+  }
 
   // It has no stroke that was neither cut nor pencilled.
   claim every scratch: Scratch {

@@ -18,7 +18,8 @@ pub view Help(on.close) {
       <li>
         <strong>"Pencil in a new word. "</strong>
         "It has to keep every stroke that's cut, in the same place. Drag from dot to dot, or choose "
-        "a space and then pick or type a letter."
+        "a space and then pick or type a letter. You can also type a whole word, and it will find "
+        "its own place. Escape clears the way for another."
       </li>
       <li>
         <strong>"Cut it, "</strong>

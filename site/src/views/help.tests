@@ -8,6 +8,7 @@ test "the help charts the letters, and keeps its keys from the tile" {
   tab.click("How to play")
   expect tab.name_of(css("#changes li:nth-child(3)")) == "F can become A, B, E, P, R"
   expect tab.count(css("#changes li")) == "CEFHIJKLOPRU".size and tab.count(role(:dialog)) == 1
+  expect tab.has_text(role(:dialog), "You can also type a whole word")
   tab.press("q")
   tab.press("escape")
   expect tab.count(role(:dialog)) == 0 and tab.is_enabled("Cut POX")
