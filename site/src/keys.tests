@@ -57,3 +57,14 @@ test "letters from the rack only fill spaces one at a time" {
   for letter in ["C, which doesn't fit", "A", "R", "T"] { tab.click(letter) }
   expect tab.is_enabled("Cut ART")
 }
+
+test "a run and its pencil don't carry over to another tile, even one that reads the same" {
+  tab = open_silent_game()
+  tab.click("IN 1 of 9")
+  press_all(tab, "k i n enter s k i n")
+  expect tab.is_enabled("Cut SKIN")
+  tab.click("KIN 1 of 6")
+  expect tab.is_disabled("Rub out")
+  press_all(tab, "k i n d")
+  expect tab.is_enabled("Cut KIND")
+}
