@@ -9,6 +9,8 @@ import ./tracing { Trail }
 
 var draft = Draft(studio.tile)
 
+tested claim @draft.tile.history == studio.tile.history
+
 // The pencil marks that the last hint left.
 var hinted: Face? = none
 

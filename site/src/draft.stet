@@ -84,7 +84,7 @@ fn Run.written_from(self, first: Space, cut: Face) -> (Sketch, Letter?) {
 }
 
 pub type Draft {
-  tile: Tile,
+  pub readonly tile: Tile,
   pub readonly sketch: Sketch,
   // The letter that was just tried in the cursor's space, if it didn't fit.
   pub readonly misfit: Letter? = none,
