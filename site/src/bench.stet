@@ -30,9 +30,9 @@ fn scratches_outside(letter: Letter) -> Face {
   outside
 }
 
-// A sketch belongs to one word. That can change in another tab, as well as in this one.
+// A sketch belongs to one word of one tile. That can change in another tab, as well as in this one.
 task clear_old_sketch {
-  restart on @face
+  restart on studio.tile.history
 
   rub_out()
 }
