@@ -96,3 +96,10 @@ test "two tiles agree with plain lists of words, through saving and loading" (
     }
   }
 }
+
+test "a saved tile that went from IF to TIGER is read back as TIGER" {
+  puzzle = puzzles.all().first_where(it => it.start == "..IF.") else panic("IF is shelved")
+  var progress = Progress {}
+  progress.working["..IF."] = ["TIGER"]
+  expect progress.tile(puzzle).history == faces_of("..IF. TIGER")
+}
