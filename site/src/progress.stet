@@ -70,6 +70,21 @@ pub proof fn words_outlast_their_list(progress: Progress, puzzle: Puzzle, saved:
   }
 }
 
+// So as long as words are only added, it's read back whole, and no scratch is taken back.
+pub proof fn added_words_take_nothing_back(progress: Progress, puzzle: Puzzle, saved: Tile) {
+  require saved.history[0] == puzzle.fresh.history[0]
+  require every face in saved.lexicon.faces { puzzle.fresh.lexicon.faces.has(face) }
+  claim if progress.working.get(puzzle.start) is some(patterns) and spell(patterns, saved.history) {
+    progress.tile(puzzle).history == saved.history
+  }
+
+  claim if progress.best.get(puzzle.start) is some(patterns) and spell(patterns, saved.history) {
+    progress.best_tile(puzzle)?.history == saved.history
+  }
+
+  words_outlast_their_list(progress, puzzle, saved)
+}
+
 // The history begins at the puzzle's start and only adds strokes, whether or not its words are
 // listed.
 spec fn grows_from(history: [Face], puzzle: Puzzle) -> Bool {
