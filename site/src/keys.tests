@@ -68,3 +68,10 @@ test "a run and its pencil don't carry over to another tile, even one that reads
   press_all(tab, "k i n d")
   expect tab.is_enabled("Cut KIND")
 }
+
+test "AJAR can be cut on IF, with its last space empty" {
+  tab = open_silent_game()
+  tab.click("IF 1 of 11")
+  press_all(tab, "a j a r enter")
+  expect cut_on_if(tab) == ["AJAR."]
+}

@@ -22,7 +22,7 @@ test "the rare faces are those of the rare words, wherever they stand" {
 }
 
 // Each word that has been listed since the first edition. A new word goes here too, and stays.
-const added_words = ""
+const added_words = "ABS AJAR BIFF BUZZ CARET ID IDS LEGIT LEI LUBE OK POW YAY"
 
 // A saved tile loses any word that isn't listed. So if this fails, put back the word that was
 // dropped, or name the new one above. The first edition's count and digest must never change.

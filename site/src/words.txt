@@ -1,7 +1,7 @@
-A AD AH AM AN AS AT AX BE BY DO EX GO HA HE HI I IF IN IS IT ME MY NO OF OH ON OR OW OX PI SO TO UP
+A AD AH AM AN AS AT AX BE BY DO EX GO HA HE HI I ID IF IN IS IT ME MY NO OF OH OK ON OR OW OX PI SO TO UP
 US WE
 
-ACE ACT ADD ADO ADS AFT AGE AGO AHA AHH AHS AID AIL AIM AIR ALE ALL ALP AMP AND ANT ANY APE APP APT
+ABS ACE ACT ADD ADO ADS AFT AGE AGO AHA AHH AHS AID AIL AIM AIR ALE ALL ALP AMP AND ANT ANY APE APP APT
 ARC ARE ARK ARM ART ASH ASK ASP ATE AUK AWE AWL AXE AYE BAA BAD BAG BAH BAN BAR BAT BAY BED BEE BEG
 BET BIB BID BIG BIN BIT BOA BOB BOG BOO BOP BOW BOX BOY BRA BUD BUG BUM BUN BUS BUT BUY BYE CAB CAD
 CAM CAN CAP CAR CAT CAW COB COD COG CON COO COP COT COW COY CRY CUB CUD CUE CUP CUR CUT DAB DAD DAM
@@ -10,32 +10,32 @@ EBB EEK EEL EGG EGO EKE ELF ELK ELM EMU END EON ERA ERE ERR EVE EWE EYE FAD FAN 
 FEW FEZ FIB FIG FIN FIR FIT FIX FLU FLY FOB FOE FOG FOP FOR FOX FRO FRY FUN FUR GAB GAG GAL GAP GAS
 GAY GEE GEL GEM GET GIG GIN GNU GOB GOD GOO GOT GUM GUN GUT GUY GYM HAD HAG HAM HAS HAT HAW HAY HEM
 HEN HER HEW HEX HEY HID HIM HIP HIS HIT HMM HOB HOD HOE HOG HOP HOT HOW HUB HUE HUG HUH HUM HUT ICE
-ICY ILK ILL IMP INK INN ION IRE IRK ITS IVY JAB JAG JAM JAR JAW JAY JET JIB JIG JOB JOG JOT JOY JUG
-JUT KEG KEN KEY KID KIN KIP KIT LAB LAD LAG LAP LAW LAX LAY LEA LED LEE LEG LET LID LIE LIP LIT LOB
+ICY IDS ILK ILL IMP INK INN ION IRE IRK ITS IVY JAB JAG JAM JAR JAW JAY JET JIB JIG JOB JOG JOT JOY JUG
+JUT KEG KEN KEY KID KIN KIP KIT LAB LAD LAG LAP LAW LAX LAY LEA LED LEE LEG LEI LET LID LIE LIP LIT LOB
 LOG LOP LOT LOW LUG LYE MAC MAD MAN MAP MAR MAT MAW MAX MAY MEH MEN MET MEW MID MIX MOB MOD MOM MOO
 MOP MOW MUD MUG MUM NAB NAG NAH NAP NAY NET NEW NIB NIL NIP NIT NIX NOD NOR NOT NOW NTH NUB NUN NUT
 OAF OAK OAR OAT ODD ODE OFF OFT OHM OHS OIL OLD ONE OOH OPT ORB ORE OUR OUT OVA OWE OWL OWN PAD PAL
-PAN PAR PAT PAW PAY PEA PEG PEN PEP PER PET PEW PIE PIG PIN PIP PIT PLY POD POP POT POX PRO PRY PUB
+PAN PAR PAT PAW PAY PEA PEG PEN PEP PER PET PEW PIE PIG PIN PIP PIT PLY POD POP POT POW POX PRO PRY PUB
 PUG PUN PUP PUS PUT RAG RAM RAN RAP RAT RAW RAY RED REF REP REV RIB RID RIG RIM RIP ROB ROD ROE ROT
 ROW RUB RUE RUG RUM RUN RUT RYE SAC SAD SAG SAP SAT SAW SAX SAY SEA SEE SET SEW SEX SHE SHH SHY SIC
 SIN SIP SIR SIS SIT SIX SKI SKY SLY SOB SOD SON SOP SOT SOW SOY SPA SPY STY SUB SUE SUM SUN SUP TAB
 TAD TAG TAN TAP TAR TAT TAX TEA TEE TEN THE THY TIC TIE TIN TIP TOE TOG TOM TON TOO TOP TOT TOW TOY
 TRY TUB TUG TUT TUX TWO UGH URN USE VAN VAT VEG VET VEX VIA VIE VIM VOW WAD WAG WAN WAR WAS WAX WAY
-WEB WED WEE WET WHO WHY WIG WIN WIT WIZ WOE WOK WON WOO WOW WRY YAK YAM YAP YAW YEA YEN YEP YES YET
+WEB WED WEE WET WHO WHY WIG WIN WIT WIZ WOE WOK WON WOO WOW WRY YAK YAM YAP YAW YAY YEA YEN YEP YES YET
 YEW YIP YON YOU YUM YUP ZAG ZAP ZED ZIG ZIP ZIT ZOO
 
 ABET ABLE ABLY ABUT ACED ACES ACHE ACHY ACID ACME ACNE ACRE ACTS ADDS AEON AFAR AGED AGES AGOG AHEM
-AHOY AIDE AIDS AILS AIMS AIRS AIRY AKIN ALAS ALES ALLY ALMS ALOE ALPS ALSO ALTO ALUM AMEN AMID AMOK
+AHOY AIDE AIDS AILS AIMS AIRS AIRY AJAR AKIN ALAS ALES ALLY ALMS ALOE ALPS ALSO ALTO ALUM AMEN AMID AMOK
 AMPS ANEW ANON ANTE ANTI ANTS APES APEX APPS AQUA ARCH ARCS AREA ARIA ARID ARKS ARMS ARMY ARTS ARTY
 ASHY ASKS ASPS ATOM ATOP AUKS AUNT AURA AUTO AVER AVID AVOW AWAY AWED AWES AWLS AWRY AXED AXES AXIS
 AXLE AXON AYES BAAS BABE BABY BACK BADE BAGS BAIL BAIT BAKE BALD BALE BALK BALL BALM BAND BANE BANG
 BANK BANS BARB BARD BARE BARK BARN BARS BASE BASH BASK BASS BATH BATS BAWL BAYS BEAD BEAK BEAM BEAN
 BEAR BEAT BEAU BECK BEDS BEEF BEEN BEEP BEER BEES BEET BEGS BELL BELT BEND BENT BERG BERM BEST BETA
-BETS BEVY BIAS BIBS BIDE BIDS BIER BIKE BILE BILK BILL BIND BINS BIRD BITE BITS BLAB BLAH BLEW BLIP
+BETS BEVY BIAS BIBS BIDE BIDS BIER BIFF BIKE BILE BILK BILL BIND BINS BIRD BITE BITS BLAB BLAH BLEW BLIP
 BLOB BLOC BLOG BLOT BLOW BLUE BLUR BOAR BOAS BOAT BOBS BODE BODY BOGS BOIL BOLD BOLT BOMB BOND BONE
 BONY BOOK BOOM BOON BOOS BOOT BOPS BORE BORN BOSH BOSS BOTH BOUT BOWL BOWS BOXY BOYS BOZO BRAD BRAE
 BRAG BRAN BRAS BRAT BRAY BRED BREW BRIE BRIG BRIM BROW BUCK BUDS BUFF BUGS BULB BULK BULL BUMP BUMS
-BUNG BUNK BUNS BUNT BUOY BURN BURP BURR BURY BUSH BUST BUSY BUTT BUYS BYES BYRE BYTE CABS CADS CAFE
+BUNG BUNK BUNS BUNT BUOY BURN BURP BURR BURY BUSH BUST BUSY BUTT BUYS BUZZ BYES BYRE BYTE CABS CADS CAFE
 CAGE CAKE CALF CALL CALM CAME CAMP CAMS CANE CANS CANT CAPE CAPS CARD CARE CARP CARS CART CASE CASH
 CASK CAST CATS CAVE CAWS CEDE CELL CENT CHAP CHAR CHAT CHEF CHEW CHIC CHIN CHIP CHIT CHOP CHOW CHUG
 CHUM CITE CITY CLAD CLAM CLAN CLAP CLAW CLAY CLEF CLIP CLOD CLOG CLOP CLOT CLOY CLUB CLUE COAL COAT
@@ -79,7 +79,7 @@ LAUD LAVA LAWN LAWS LAYS LAZE LAZY LEAD LEAF LEAK LEAN LEAP LEAS LEEK LEER LEES 
 LENT LESS LEST LETS LEVY LEWD LIAR LICE LICK LIDS LIED LIEN LIES LIEU LIFE LIFT LIKE LILT LILY LIMB
 LIME LIMO LIMP LINE LINK LINT LION LIPS LIRA LISP LIST LITE LIVE LOAD LOAF LOAM LOAN LOBE LOBS LOCH
 LOCK LOCO LODE LOFT LOGO LOGS LOIN LOLL LONE LONG LOOK LOOM LOON LOOP LOOS LOOT LOPE LOPS LORD LORE
-LOSE LOSS LOST LOTS LOUD LOUT LOVE LOWS LUCK LUGE LUGS LULL LUMP LUNG LURE LURK LUSH LUST LUTE LYNX
+LOSE LOSS LOST LOTS LOUD LOUT LOVE LOWS LUBE LUCK LUGE LUGS LULL LUMP LUNG LURE LURK LUSH LUST LUTE LYNX
 LYRE MACE MACS MADE MAGE MAGI MAID MAIL MAIM MAIN MAKE MALE MALL MALT MAMA MANE MANS MANY MAPS MARE
 MARK MARS MART MASH MASK MASS MAST MATE MATH MATS MAUL MAWS MAYO MAZE MEAD MEAL MEAN MEAT MEEK MEET
 MELD MELT MEME MEMO MEND MENU MEOW MERE MESA MESH MESS METE MEWL MEWS MICA MICE MIKE MILD MILE MILK
@@ -167,7 +167,7 @@ BULKS BULKY BULLS BULLY BUMPS BUMPY BUNCH BUNDT BUNGS BUNKS BUNNY BUNTS BUOYS BU
 BURNT BURPS BURRO BURRS BURST BUSES BUSHY BUSTS BUTTE BUTTS BUXOM BUYER BYLAW BYRES BYTES BYWAY
 CABAL CABIN CABLE CACAO CACHE CACTI CADDY CADET CADGE CADRE CAFES CAGED CAGES CAGEY CAIRN CAKED
 CAKES CALLS CALMS CALVE CAMEL CAMEO CAMPS CANAL CANDY CANED CANES CANNY CANOE CANON CANTS CAPED
-CAPER CAPES CARAT CARDS CARED CARER CARES CARGO CAROB CAROL CARPS CARRY CARTS CARVE CASED CASES
+CAPER CAPES CARAT CARDS CARED CARER CARES CARET CARGO CAROB CAROL CARPS CARRY CARTS CARVE CASED CASES
 CASKS CASTE CASTS CATCH CATER CATTY CAULK CAUSE CAVED CAVES CAWED CEASE CEDAR CEDED CEDES CELLO
 CELLS CENTS CHAFE CHAFF CHAIN CHAIR CHALK CHAMP CHANT CHAOS CHAPS CHARD CHARM CHARS CHART CHARY
 CHASE CHASM CHATS CHEAP CHEAT CHECK CHEEK CHEEP CHEER CHEFS CHESS CHEST CHEWS CHEWY CHICK CHIDE
@@ -257,7 +257,7 @@ KNOWN KNOWS KOALA KOOKS KRILL KUDOS LABEL LABOR LACED LACES LACKS LADEN LADLE LA
 LAITY LAKES LAMAS LAMBS LAMED LAMER LAMES LAMPS LANCE LANDS LANES LANKY LAPEL LAPSE LARCH LARDS
 LARGE LARGO LARKS LARVA LASER LASSO LASTS LATCH LATER LATEX LATHE LATHS LATTE LAUDS LAUGH LAVAS
 LAWNS LAXLY LAYER LAZED LAZES LEACH LEADS LEAFS LEAFY LEAKS LEAKY LEANS LEANT LEAPS LEAPT LEARN
-LEASE LEASH LEAST LEAVE LEDGE LEECH LEEKS LEERS LEERY LEFTS LEFTY LEGAL LEGGY LEMMA LEMON LEMUR
+LEASE LEASH LEAST LEAVE LEDGE LEECH LEEKS LEERS LEERY LEFTS LEFTY LEGAL LEGGY LEGIT LEMMA LEMON LEMUR
 LENDS LEPER LEVEE LEVEL LEVER LIARS LIBEL LICKS LIEGE LIENS LIFER LIFTS LIGHT LIKED LIKEN LIKES
 LILAC LILTS LIMBO LIMBS LIMED LIMES LIMIT LIMOS LIMPS LINED LINEN LINER LINES LINGO LINKS LINTS
 LIONS LIPID LIRAS LISPS LISTS LITER LITHE LITRE LIVED LIVEN LIVER LIVES LIVID LLAMA LOADS LOAFS
