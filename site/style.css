@@ -68,16 +68,19 @@ canvas {
 
 main {
   display: grid;
-  grid-template-columns: minmax(0, 1fr) 17rem;
-  gap: 2rem;
+  grid-template:
+    "workbench score" auto
+    "workbench readings" 1fr
+    / minmax(0, 1fr) 17rem;
+  gap: 0.5rem 2rem;
 }
 
 @media (width < 58rem) {
   .workshop {
-    max-width: clamp(34rem, 161dvh - 24rem, 53rem);
+    max-width: clamp(34rem, 161dvh - 29rem, 53rem);
   }
 
   main {
-    grid-template-columns: minmax(0, 1fr);
+    grid-template: "score" "workbench" "." 1rem "readings" / minmax(0, 1fr);
   }
 }

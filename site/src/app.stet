@@ -7,6 +7,7 @@ import ./sound
 import ./studio
 import ./views/help { Help }
 import ./views/readings { Readings }
+import ./views/score { Score }
 import ./views/shelf { Shelf }
 import ./views/workbench { Workbench }
 
@@ -31,6 +32,7 @@ view Page() {
       </div>
     </header>
     <main>
+      <Score/>
       <Workbench/>
       <Readings/>
     </main>

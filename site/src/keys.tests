@@ -9,9 +9,9 @@ test "a word that's typed is the one that's cut, even if it starts left of the c
   tab = open_silent_game()
   tab.click("AFT 1 of 5")
   press_all(tab, "c a r t enter")
-  expect reading(tab) == "CART" and tab.texts(css("aside h2")) == ["2 of 5 words"]
+  expect reading(tab) == "CART" and tab.texts(css("#score h2")) == ["2 of 5 words"]
   press_all(tab, "h e a r t enter")
-  expect reading(tab) == "HEART" and tab.texts(css("aside h2")) == ["3 of 5 words"]
+  expect reading(tab) == "HEART" and tab.texts(css("#score h2")) == ["3 of 5 words"]
   expect tab.is_visible("Next tile")
 }
 

@@ -1,24 +1,8 @@
 aside {
   display: grid;
+  grid-area: readings;
   align-content: start;
   gap: 0.5rem;
-}
-
-h2 {
-  margin: 0;
-  font-size: 1.3rem;
-  line-height: 1;
-}
-
-h2 strong {
-  color: var(--ember);
-  font-size: 2.6rem;
-  font-weight: 500;
-}
-
-p {
-  margin: 0;
-  color: var(--faded);
 }
 
 ol {

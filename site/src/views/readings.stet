@@ -13,8 +13,6 @@ pub view Readings() {
   live target = studio.puzzle.target()
 
   <aside aria-label="Readings">
-    <h2><strong>{@history.size}</strong>" of {@target} words"</h2>
-    <p>"The longest chain from {@history[0].word()} has {@target}."</p>
     <ol id="readings">
       for i in 0..@history.size {
         <li>

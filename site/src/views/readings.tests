@@ -6,7 +6,7 @@ with test_tabs
 test "each word is counted and listed, up to the target" {
   tab = open_tab("/")
   cut_all(tab, ".POX.")
-  expect tab.texts(css("aside h2")) == ["2 of 4 words"]
+  expect tab.texts(css("#score h2")) == ["2 of 4 words"]
   expect tab.is_visible("The longest chain from FOX has 4.")
   expect tab.texts(css("#readings li")) == ["FOX", "POX", "still to find", "still to find"]
   expect tab.attribute(css("#readings li:nth-child(2) svg:nth-child(2) .added"), "d")

@@ -63,7 +63,7 @@ test "the last tile can be played to its target, and the first comes after it" {
   tab = open_tab("/")
   tab.click("IF 1 of 11")
   cut_all(tab, ".LIP. .LAP. .CAP. .CAR. .EAR. FEAR. PEAR. REAR. BEAR. BEARD")
-  expect tab.texts(css("aside h2")) == ["11 of 11 words"]
+  expect tab.texts(css("#score h2")) == ["11 of 11 words"]
   tab.click("Next tile")
   expect reading(tab) == "FOX"
 }

@@ -5,6 +5,10 @@
   gap: 0.6rem;
 }
 
+.workbench {
+  grid-area: workbench;
+}
+
 .workbench :global(#tile) {
   border-radius: 4% / 6.4%;
   outline-color: var(--edge);
