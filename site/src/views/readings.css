@@ -58,6 +58,10 @@ li:has([aria-current="true"]) {
   font-style: italic;
 }
 
+.lost::before {
+  content: "";
+}
+
 .face {
   --glyph-height: 1.6rem;
   display: flex;

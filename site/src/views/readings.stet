@@ -1,4 +1,4 @@
-// The words that the tile has been, with a place for each one that its target still wants.
+// The words that the tile has been, with a place for each one that it can still reach.
 import icons { Icon }
 import widgets/dialog
 import ../face { Face }
@@ -11,6 +11,7 @@ import ./glyph_icon { GlyphIcon }
 pub view Readings() {
   live history = studio.tile.history
   live target = studio.puzzle.target()
+  live reachable = studio.outlook.reachable
 
   <aside aria-label="Readings">
     <ol id="readings">
@@ -29,12 +30,13 @@ pub view Readings() {
           }
         </li>
       }
-      for i in @history.size..@target {
-        if i < studio.outlook.reachable {
-          <li class="open"><span class="sr-only">"still to find"</span></li>
-        } else {
-          <li class="lost">"out of reach"</li>
-        }
+      for _ in @history.size..@reachable {
+        <li class="open"><span class="sr-only">"still to find"</span></li>
+      }
+      if @reachable < @target {
+        <li class="lost">
+          "{(@target - @reachable).with_noun("word is", "words are")} out of reach"
+        </li>
       }
     </ol>
     <button disabled={@history.size == 1} on.click={start_afresh()}>

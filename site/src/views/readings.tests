@@ -1,5 +1,5 @@
 import test_tabs { css, open_tab }
-import ../player { advice, cut_all, surface_at }
+import ../player { advice, cut_all, open_silent_game, surface_at }
 
 with test_tabs
 
@@ -28,10 +28,17 @@ test "the vine gains leaves with each word, and the birds come with the last" {
 test "a cut that skips a word says what can still be reached" {
   tab = open_tab("/")
   cut_all(tab, ".BOX.")
-  expect tab.texts(css("#readings li")) == ["FOX", "BOX", "still to find", "out of reach"]
+  expect tab.texts(css("#readings li")) == ["FOX", "BOX", "still to find", "1 word is out of reach"]
   expect advice(tab) == "There was a longer way, but this tile can still reach 3 words."
   cut_all(tab, ".BOXY")
   expect advice(tab) == "No word can follow BOXY. You made 3 of 4."
+}
+
+test "the words that are out of reach are counted on one line" {
+  tab = open_silent_game()
+  tab.click("IF 1 of 11")
+  cut_all(tab, "SWIFT SWEPT")
+  expect tab.texts(css("#readings li")) == ["IF", "SWIFT", "SWEPT", "8 words are out of reach"]
 }
 
 test "a longest chain is offered only once a tile has fallen short" {
