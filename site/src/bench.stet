@@ -1,10 +1,12 @@
 // What the player is doing to the tile. None of it is saved until a word is cut.
+import widgets/dialog
 import ./alphabet { Letter }
 import ./draft { Draft }
 import ./face { Face, Scratch }
 import ./playback
 import ./point { Point }
 import ./studio
+import ./tile { Tile }
 import ./tracing { Trail }
 
 var draft = Draft(studio.tile)
@@ -64,4 +66,21 @@ pub fn hint() {
 
 pub fn cut() {
   if studio.cut(@sketch.over(@face)) { playback.show_cut() }
+}
+
+pub action start_afresh() {
+  skip if running
+
+  // Another tab may change either of these while the question is open.
+  puzzle = copy studio.puzzle
+  seen = copy studio.tile
+  if not await may_scrap(seen) { return }
+  studio.start_afresh(puzzle, seen)
+  Window.focus("tile")
+}
+
+fn may_scrap(seen: Tile) -> Bool {
+  if seen.is_finished() { return true }
+  detail = "You'll begin again from {seen.history[0].word()}, on new clay."
+  await dialog.confirm("Scrap this tile?", detail: detail, accept: "Scrap it", decline: "Keep it")
 }

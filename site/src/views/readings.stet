@@ -1,11 +1,9 @@
 // The words that the tile has been, with a place for each one that it can still reach.
 import icons { Icon }
-import widgets/dialog
 import ../face { Face }
 import ../bench
 import ../playback
 import ../studio
-import ../tile { Tile }
 import ./glyph_icon { GlyphIcon }
 
 pub view Readings() {
@@ -39,7 +37,7 @@ pub view Readings() {
         </li>
       }
     </ol>
-    <button disabled={@history.size == 1} on.click={start_afresh()}>
+    <button disabled={@history.size == 1} on.click={bench.start_afresh()}>
       <Icon name={icons.square_plus}/>"Start a fresh tile"
     </button>
     if bench.is_finished and @history.size < @target { <Solution key={studio.puzzle.number}/> }
@@ -55,23 +53,6 @@ view Solution() {
       }
     </ol>
   </details>
-}
-
-action start_afresh() {
-  skip if running
-
-  // Another tab may change either of these while the question is open.
-  puzzle = copy studio.puzzle
-  seen = copy studio.tile
-  if not await may_scrap(seen) { return }
-  studio.start_afresh(puzzle, seen)
-  Window.focus("tile")
-}
-
-fn may_scrap(seen: Tile) -> Bool {
-  if seen.is_finished() { return true }
-  detail = "You'll begin again from {seen.history[0].word()}, on new clay."
-  await dialog.confirm("Scrap this tile?", detail: detail, accept: "Scrap it", decline: "Keep it")
 }
 
 // One word of a chain, with the strokes that it added picked out.

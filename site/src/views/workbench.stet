@@ -73,7 +73,12 @@ view FinishedButtons() {
     <button class="ghost" on.click={await postcard.download(Scene.of(studio.puzzle, studio.tile))}>
       <Icon name={icons.download}/>"Save picture"
     </button>
-    <button class="primary" on.click={studio.choose_next()}>"Next tile"</button>
+    if studio.tile.history.size < studio.puzzle.target() {
+      <button class="ghost" on.click={studio.choose_next()}>"Next tile"</button>
+      <button class="primary" on.click={bench.start_afresh()}>"Try again"</button>
+    } else {
+      <button class="primary" on.click={studio.choose_next()}>"Next tile"</button>
+    }
   </div>
 }
 

@@ -1,0 +1,28 @@
+import test_tabs { css, role }
+import ../player { cut_all, open_silent_game, press_all, reading }
+
+with test_tabs
+
+test "after falling short, the main button starts a fresh tile without asking" {
+  tab = open_silent_game()
+  tab.click("IF 1 of 11")
+  cut_all(tab, "SWIFT SWEPT")
+  expect tab.texts(css(".workbench .primary")) == ["Try again"] and tab.is_enabled("Next tile")
+  tab.click("Try again")
+  expect reading(tab) == "IF" and tab.count(role(:dialog)) == 0
+}
+
+test "after a longest chain, the main button is for the next tile" {
+  tab = open_silent_game()
+  cut_all(tab, ".POX. .BOX. .BOXY")
+  expect tab.texts(css(".workbench .primary")) == ["Next tile"] and not tab.is_visible("Try again")
+}
+
+test "a double click on a cut that falls short doesn't scrap the tile" {
+  (width, height) = each((360, 740), (1366, 660))
+  tab = open_silent_game()
+  tab.resize(width, height)
+  press_all(tab, "e p o x y")
+  tab.double_click("Cut EPOXY")
+  expect tab.is_visible("Try again") and tab.texts(css("#readings .word")) == ["FOX", "EPOXY"]
+}
