@@ -2,7 +2,13 @@
 import ./bench
 import ./studio
 
-pub live sentence = if bench.is_finished { closing() } else { guidance() }
+pub live sentence = if studio.is_viewing_best {
+  "This is your best tile from {studio.shown.history[0].word()}. It's only for looking at."
+} else if bench.is_workable {
+  guidance()
+} else {
+  closing()
+}
 
 fn guidance() -> Text {
   if bench.misfit is some(letter) {

@@ -12,6 +12,7 @@ import ./tracing { Trail }
 var draft = Draft(studio.tile)
 
 tested claim @draft.tile.history == studio.tile.history
+tested claim if studio.is_viewing_best { @sketch.pencil == Face {} }
 
 // The pencil marks that the last hint left.
 var hinted: Face? = none
@@ -20,7 +21,7 @@ pub live sketch = @draft.sketch
 pub live misfit = @draft.misfit
 pub live is_showing_hint = @hinted == @sketch.pencil
 pub live face = studio.tile.face()
-pub live is_finished = studio.tile.is_finished()
+pub live is_workable = not studio.is_viewing_best and not studio.tile.is_finished()
 pub live verdict = @sketch.verdict(studio.tile)
 
 // The scratches that are in the misfit's way.
@@ -34,7 +35,7 @@ fn scratches_outside(letter: Letter) -> Face {
 
 // A sketch belongs to one word of one tile. That can change in another tab, as well as in this one.
 task clear_old_sketch {
-  restart on studio.tile.history
+  restart on studio.tile.history, studio.is_viewing_best
 
   rub_out()
 }
@@ -65,6 +66,7 @@ pub fn hint() {
 }
 
 pub fn cut() {
+  if studio.is_viewing_best { return }
   if studio.cut(@sketch.over(@face)) { playback.show_cut() }
 }
 
@@ -74,7 +76,7 @@ pub action start_afresh() {
   // Another tab may change either of these while the question is open.
   puzzle = copy studio.puzzle
   seen = copy studio.tile
-  if not await may_scrap(seen) { return }
+  if not await may_scrap(seen) or studio.is_viewing_best { return }
   studio.start_afresh(puzzle, seen)
   Window.focus("tile")
 }

@@ -15,7 +15,7 @@ pub const commands: List<Command<Action>> = [
 var listener = shortcuts.Listener()
 
 pub fn press(event: KeyEvent) {
-  if bench.is_finished or event.ctrl or event.meta or event.alt { return }
+  if not bench.is_workable or event.ctrl or event.meta or event.alt { return }
 
   // Enter isn't among the commands, since a button that has the focus needs it.
   if event.key == "Enter" and event.target_is_self {
@@ -23,7 +23,7 @@ pub fn press(event: KeyEvent) {
   } else if Letter.parse(event.key) is some(letter) {
     bench.type_letter(letter)
   } else {
-    run(@listener.press(event, commands) else return)
+    run(action_for(event) else return)
   }
 
   Window.focus("tile")
@@ -33,6 +33,9 @@ pub fn press(event: KeyEvent) {
 pub fn enter(event: KeyEvent) {
   if not event.repeat { bench.cut() }
 }
+
+// This is kept out of `press`, so that the proofs about cutting needn't look inside shortcuts.
+fn action_for(event: KeyEvent) -> Action? { @listener.press(event, commands) }
 
 fn run(action: Action) {
   match action {

@@ -11,14 +11,14 @@ type Reel = cutting | firing | replaying
 
 var showing: Showing? = none
 
-pub live frame = if @showing is some(showing) and showing.history == studio.tile.history {
+pub live frame = if @showing is some(showing) and showing.history == studio.shown.history {
   showing.frame
 } else {
-  Frame { word_count: studio.tile.history.size }
+  Frame { word_count: studio.shown.history.size }
 }
 
 pub fn show_cut() {
-  if studio.tile.is_finished() { play([:cutting, :firing, :replaying]) } else { play([:cutting]) }
+  if studio.shown.is_finished() { play([:cutting, :firing, :replaying]) } else { play([:cutting]) }
 }
 
 pub fn replay() { play([:replaying]) }
@@ -26,11 +26,11 @@ pub fn replay() { play([:replaying]) }
 // Shows the tile as it was when it had been this many words.
 pub fn hold(word_count: Int) {
   play.stop()
-  @showing = Showing { history: studio.tile.history, frame: Frame { word_count } }
+  @showing = Showing { history: studio.shown.history, frame: Frame { word_count } }
 }
 
 task stop_when_the_tile_changes {
-  run while @showing is some(showing) and showing.history != studio.tile.history
+  run while @showing is some(showing) and showing.history != studio.shown.history
 
   play.stop()
   @showing = none
@@ -39,7 +39,7 @@ task stop_when_the_tile_changes {
 action play(reels: List<Reel>) {
   restart if running
 
-  history = copy studio.tile.history
+  history = copy studio.shown.history
   for reel in reels {
     var seconds = 0.0
     var last_time: F64? = none

@@ -1,19 +1,7 @@
-import test_tabs { BrowserTab, css, wait }
-import ./player { cut_all, open_game, reading, surface_at }
+import test_tabs { wait }
+import ./player { cut_all, open_game, reading, surface_at, watch }
 
 with test_tabs
-
-// The different words that the tile shows over the next twelve seconds.
-fn watch(tab: BrowserTab) -> Text {
-  var words: List<Text> = [reading(tab)]
-  for _ in 0..24 {
-    wait(500ms)
-    expect tab.texts(css("#readings [aria-current=true]")) == [reading(tab)]
-    if words.last() != reading(tab) { words.push(reading(tab)) }
-  }
-
-  words.join(" ")
-}
 
 test "a finished tile replays the player's own words, by itself and again when asked" {
   set_time_limit(120s)

@@ -1,5 +1,5 @@
 // What the page tests do and look at.
-import test_tabs { BrowserTab, css, open_tab }
+import test_tabs { BrowserTab, css, open_tab, wait }
 
 // With few frames, an animation is quick to test.
 pub fn open_game() -> BrowserTab {
@@ -35,6 +35,18 @@ pub fn advice(tab: BrowserTab) -> Text { tab.texts(css("#advice")).join("") }
 
 pub fn reading(tab: BrowserTab) -> Text {
   tab.name_of(css("#tile")).replace("A clay tile that reads ", "")
+}
+
+// The different words that the tile shows over the next twelve seconds.
+pub fn watch(tab: BrowserTab) -> Text {
+  var words: List<Text> = [reading(tab)]
+  for _ in 0..24 {
+    wait(500ms)
+    expect tab.texts(css("#readings [aria-current=true]")) == [reading(tab)]
+    if words.last() != reading(tab) { words.push(reading(tab)) }
+  }
+
+  words.join(" ")
 }
 
 pub type Surface = slip | clay | pencil | warning | green_glaze

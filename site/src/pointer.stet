@@ -19,10 +19,17 @@ pub live hovered = if @resting_at is some(point) {
   none
 }
 
+// One finger may still be down when another opens the best tile.
+task drop_old_press {
+  run while not bench.is_workable
+
+  cancel()
+}
+
 fn position(event: PointerEvent) -> Point { Point(event.x, event.y) * (layout.width / event.width) }
 
 pub fn down(event: PointerEvent) {
-  if event.button != 0 or bench.is_finished { return }
+  if event.button != 0 or not bench.is_workable { return }
   @resting_at = none
   @press = Press { pointer_id: event.id, trail: Trail(position(event)) }
 }

@@ -27,6 +27,18 @@ pub fn Progress.best_tile(self, puzzle: Puzzle) -> Tile? {
   recut(puzzle, try @best.get(puzzle.start))
 }
 
+// The best tile, unless it's the one in play.
+pub fn Progress.other_best(self, puzzle: Puzzle) -> Tile? {
+  claim if @best_tile(puzzle) is some(best) and best.history != @tile(puzzle).history {
+    result?.history == best.history
+  } else {
+    result is none
+  }
+
+  best = try @best_tile(puzzle)
+  if best.history == @tile(puzzle).history { none } else { best }
+}
+
 pub fn Progress.is_mastered(self, puzzle: Puzzle) -> Bool {
   claim result == (@best_tile(puzzle) is some(best) and best.history.size == puzzle.target())
 

@@ -17,6 +17,32 @@ pub live progress = @saved.value
 pub live puzzle = @shelf.first_where(it => it.start == @chosen.value) else @shelf[0]
 pub live tile = @progress.tile(@puzzle)
 pub live outlook = @tile.outlook()
+pub live other_best = @progress.other_best(@puzzle)
+
+// Each tab has its own, and it isn't saved.
+pub var is_viewing_best = false
+
+// `tile` is always the one in play, and this is the one on the bench.
+pub live shown = if @is_viewing_best and @other_best is some(best) { best } else { @tile }
+
+// The viewing ends when any tab chooses another tile, or makes the one in play the best.
+task end_old_viewing {
+  restart on @puzzle.number, @other_best is none
+
+  stop_viewing()
+}
+
+pub fn view_best() {
+  claim never uses Storage
+
+  @is_viewing_best = true
+}
+
+pub fn stop_viewing() {
+  claim never uses Storage
+
+  @is_viewing_best = false
+}
 
 // Returns false if the cut is refused.
 pub fn cut(next: Face) -> Bool {

@@ -7,15 +7,15 @@ import ../studio
 import ./glyph_icon { GlyphIcon }
 
 pub view Readings() {
-  live history = studio.tile.history
+  live history = studio.shown.history
   live target = studio.puzzle.target()
-  live reachable = studio.outlook.reachable
+  live reachable = if bench.is_workable { studio.outlook.reachable } else { @history.size }
 
   <aside aria-label="Readings">
     <ol id="readings">
       for i in 0..@history.size {
         <li>
-          if bench.is_finished {
+          if not bench.is_workable {
             <button
               class="plain"
               aria-current={playback.frame.word_count == i + 1}
@@ -37,10 +37,10 @@ pub view Readings() {
         </li>
       }
     </ol>
-    <button disabled={@history.size == 1} on.click={bench.start_afresh()}>
+    <button disabled={@history.size == 1 or studio.is_viewing_best} on.click={bench.start_afresh()}>
       <Icon name={icons.square_plus}/>"Start a fresh tile"
     </button>
-    if bench.is_finished and @history.size < @target { <Solution key={studio.puzzle.number}/> }
+    if not bench.is_workable and @history.size < @target { <Solution key={studio.puzzle.number}/> }
   </aside>
 }
 

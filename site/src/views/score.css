@@ -21,10 +21,28 @@ p {
   color: var(--faded);
 }
 
+.best {
+  display: grid;
+  place-content: center;
+  min-height: 2.75rem;
+  text-align: center;
+}
+
+strong.best {
+  color: var(--gold);
+  font: 1.1rem var(--font-heading);
+  border-block: 1px solid;
+}
+
 /* Above the tile it has to be low, so that the rack stays in view. */
 @media (width < 58rem) {
   #score {
+    grid-template-columns: 1fr auto;
     gap: 0 0.5rem;
+  }
+
+  .best {
+    grid-area: 1 / 2 / 3;
   }
 
   h2 strong {
@@ -32,6 +50,7 @@ p {
   }
 
   p {
+    grid-column: 1;
     font-size: 0.8rem;
   }
 }

@@ -1,4 +1,5 @@
-import test_tabs { css, open_tab }
+import test_tabs { BrowserTab, TabStorageArea, becomes_true, css, open_tab, wait }
+import ../player { advice, cut_all, open_game, open_silent_game, press_all, reading, watch }
 
 with test_tabs
 
@@ -13,4 +14,119 @@ test "the count and the target are just above the tile on a phone, and beside it
   score = tab.bounding_box(css("#score"))
   tile = tab.bounding_box(css("#tile"))
   expect score.y == tile.y and score.x > tile.x + tile.width
+}
+
+// The best FOX has all four words, and the one in play has been cut to POX.
+const saved_fox = `{"working":{".FOX.":[".POX."]},"best":{".FOX.":[".POX.",".BOX.",".BOXY"]}}`
+
+fn open_saved(progress: Str) -> BrowserTab {
+  tab = open_silent_game()
+  tab.store(:unsent, "progress", progress)
+  tab
+}
+
+fn words(tab: BrowserTab) -> Text { tab.texts(css("#readings .word")).join(" ") }
+
+fn all_saved(tab: BrowserTab) -> List<(Text, Text?)> {
+  [TabStorageArea.local, :unsent].flat_map(
+    area => tab.stored_keys(area).map(key => (key, tab.stored(area, key)))
+  )
+}
+
+test "a best tile can be replayed, held and saved after a fresh start, and then POX comes back" {
+  set_time_limit(120s)
+  tab = open_silent_game()
+  cut_all(tab, ".POX. .BOX. .BOXY")
+  expect not tab.is_visible("View best tile")
+  tab.click("Start a fresh tile")
+  cut_all(tab, ".POX.")
+  tab.reload()
+  tab.set_frame_rate(5)
+  before = all_saved(tab)
+
+  tab.click("View best tile")
+  expect tab.texts(css("#score > *"))
+    == ["4 of 4 words", "The longest chain from FOX has 4.", "Your best tile"]
+  expect advice(tab).starts_with("This is your best tile from FOX.")
+  expect watch(tab) == "FOX POX BOX BOXY"
+  tab.click("Replay")
+  expect reading(tab) == "FOX"
+  tab.click("BOX")
+  wait(3s)
+  expect reading(tab) == "BOX"
+  tab.click("Save picture")
+  expect becomes_true(10s, () => tab.downloads().size == 1)
+  expect tab.downloads()[0].name == "fox-to-boxy.png"
+
+  tab.focus(css("#tile"))
+  press_all(tab, "b o x enter")
+  tab.click("Back to the tile in play")
+  expect reading(tab) == "POX" and tab.texts(css("#score h2")) == ["2 of 4 words"]
+  expect tab.is_disabled("Rub out") and all_saved(tab) == before
+}
+
+test "nothing is pencilled, cut or scrapped while viewing, even if a new word can follow the best" {
+  (progress, best) = each(
+    (saved_fox, "FOX POX BOX BOXY"),
+    (`{"working":{".FOX.":[".POX."]},"best":{".FOX.":[".POX.",".BOX."]}}`, "FOX POX BOX"),
+  )
+  tab = open_saved(progress)
+  press_all(tab, "b o x")
+  tab.click("View best tile")
+  press_all(tab, "enter b o x y enter")
+  for _ in 0..2 { tab.click(css("#tile")) }
+  expect words(tab) == best and tab.is_enabled("Replay") and tab.is_disabled("Start a fresh tile")
+  expect not tab.is_visible("Hint") and not tab.is_visible("Try again")
+  expect tab.count(css(".rack")) == 0
+
+  tab.click("Back to the tile in play")
+  expect words(tab) == "FOX POX" and tab.stored(:unsent, "progress") == progress
+  expect tab.is_visible("Hint") and tab.count(css(".rack")) == 1
+}
+
+test "a drag that began before the viewing pencils nothing" {
+  tab = open_saved(saved_fox)
+  unit = tab.bounding_box(css("#tile")).width / 1000.0
+  tab.point_at(css("#tile"), 330.0 * unit, 310.0 * unit)
+  tab.pointer_down()
+  tab.press_in("View best tile", "enter")
+  tab.point_at(css("#tile"), 386.0 * unit, 402.0 * unit)
+  tab.pointer_up()
+  tab.click("Back to the tile in play")
+  expect tab.is_disabled("Rub out")
+}
+
+test "the best tile is offered beside a shorter one that's finished, and only for its own start" {
+  tab = open_saved(saved_fox)
+  cut_all(tab, "EPOXY")
+  tab.click("View best tile")
+  expect words(tab) == "FOX POX BOX BOXY"
+  tab.click("AFT 1 of 5")
+  expect words(tab) == "AFT" and tab.is_visible("Hint") and not tab.is_visible("View best tile")
+  tab.click("FOX 4 of 4")
+  expect words(tab) == "FOX POX EPOXY" and tab.is_visible("View best tile")
+}
+
+test "another tab plays on during a viewing, which ends if its tile becomes the best" {
+  set_time_limit(120s)
+  (viewer, other) = (open_saved(saved_fox), open_game())
+  viewer.click("View best tile")
+  cut_all(other, ".BOX.")
+  expect words(viewer) == "FOX POX BOX BOXY" and viewer.is_visible("Your best tile")
+  viewer.click("Back to the tile in play")
+  expect words(viewer) == "FOX POX BOX"
+
+  viewer.click("View best tile")
+  cut_all(other, ".BOXY")
+  expect not viewer.is_visible("Your best tile")
+  other.click("Start a fresh tile")
+  expect words(viewer) == "FOX"
+}
+
+test "the offer of a best tile leaves room for the rack on a phone" {
+  tab = open_saved(saved_fox)
+  tab.resize(360, 740)
+  (offer, rack) = (tab.bounding_box("View best tile"), tab.bounding_box(css(".rack")))
+  expect offer.y < tab.bounding_box(css("#tile")).y and rack.y + rack.height <= 740.0
+  expect not tab.overflows_horizontally(css("html"))
 }

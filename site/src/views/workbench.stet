@@ -23,9 +23,9 @@ pub view Workbench() {
         on.click={if event.click_count > 0 { Window.focus("tile") }}
       >
         <p id="advice" role="status">{advice.sentence}</p>
-        if bench.is_finished { <FinishedButtons/> } else { <CuttingButtons/> }
+        if bench.is_workable { <CuttingButtons/> } else { <FinishedButtons/> }
       </div>
-      if not bench.is_finished {
+      if bench.is_workable {
         <div role="presentation" on.click={if event.click_count > 0 { focus_tile_in_place() }}>
           <Rack/>
         </div>
@@ -46,8 +46,8 @@ view WorkingTile() {
   }
 
   live scene = Scene {
-    ..Scene.of(studio.puzzle, studio.tile).at(playback.frame),
-    guides: if bench.is_finished { none } else { @guides },
+    ..Scene.of(studio.puzzle, studio.shown).at(playback.frame),
+    guides: if bench.is_workable { @guides } else { none },
   }
 
   <TilePicture
@@ -57,7 +57,7 @@ view WorkingTile() {
     role="img"
     aria-label="A clay tile that reads {@scene.face().word()}"
     tabindex="0"
-    class.workable={not bench.is_finished}
+    class.workable={bench.is_workable}
     on.keydown.enter={keys.enter(event)}
     on.pointerdown={pointer.down(event)}
     on.pointermove={pointer.move(event)}
@@ -70,10 +70,12 @@ view WorkingTile() {
 view FinishedButtons() {
   <div class="buttons">
     <button class="ghost" on.click={playback.replay()}><Icon name={icons.play}/>"Replay"</button>
-    <button class="ghost" on.click={await postcard.download(Scene.of(studio.puzzle, studio.tile))}>
+    <button class="ghost" on.click={await postcard.download(Scene.of(studio.puzzle, studio.shown))}>
       <Icon name={icons.download}/>"Save picture"
     </button>
-    if studio.tile.history.size < studio.puzzle.target() {
+    if studio.is_viewing_best {
+      <button class="primary" on.click={studio.stop_viewing()}>"Back to the tile in play"</button>
+    } else if studio.tile.history.size < studio.puzzle.target() {
       <button class="ghost" on.click={studio.choose_next()}>"Next tile"</button>
       <button class="primary" on.click={bench.start_afresh()}>"Try again"</button>
     } else {

@@ -10,6 +10,8 @@ test "after falling short, the main button starts a fresh tile without asking" {
   expect tab.texts(css(".workbench .primary")) == ["Try again"] and tab.is_enabled("Next tile")
   tab.click("Try again")
   expect reading(tab) == "IF" and tab.count(role(:dialog)) == 0
+  tab.click("View best tile")
+  expect tab.texts(css("#readings .word")) == ["IF", "SWIFT", "SWEPT"]
 }
 
 test "after a longest chain, the main button is for the next tile" {
