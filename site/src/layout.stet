@@ -19,6 +19,14 @@ pub fn dot(space: Space, place: (Int, Int)) -> Point {
   Point(middle + letter_width / 2.0 * F64(column - 1), letter_top + letter_height / 2.0 * F64(row))
 }
 
+// The corners of a whole space, clockwise from its upper left. It shares a side with each neighbor.
+pub fn corners(space: Space) -> List<Point> {
+  margin = (space_width - letter_width) / 2.0
+  near = dot(space, (0, 0)) - Point(margin, margin)
+  far = dot(space, (2, 2)) + Point(margin, margin)
+  [near, Point(far.x, near.y), far, Point(near.x, far.y)]
+}
+
 pub fn line_of(scratch: Scratch) -> Line {
   Line { from: dot(scratch.space, scratch.stroke.from), to: dot(scratch.space, scratch.stroke.to) }
 }
@@ -29,5 +37,6 @@ pub fn space_at(point: Point) -> Space {
 }
 
 expect [-50.0, 244.0, 246.0, 2000.0].map(x => space_at(Point(x, 0.0))) == [0, 0, 1, 4]
+expect corners(0)[1] == corners(1)[0]
 expect dot(2, (1, 1)) == Point(500.0, 310.0)
 expect dot(0, (0, 2)) == Point(104.0, 402.0)

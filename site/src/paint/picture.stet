@@ -6,6 +6,7 @@ import ./glaze
 import ./lettering
 import ./ornament
 import ./pencil
+import ./ruling
 import ./slab
 
 // The canvas may have any number of pixels, as long as it has the tile's proportions.
@@ -16,6 +17,7 @@ pub fn paint(canvas: HTMLCanvasElement, scene: Scene) {
   pen.clear_rect(0, 0, layout.width, layout.height)
 
   slab.paint(pen, scene.seed)
+  ruling.paint(pen, scene.face())
   ornament.paint(pen, scene)
   if scene.guides is some(guides) { pencil.paint_under_scratches(pen, guides) }
   lettering.paint(pen, scene)

@@ -59,7 +59,9 @@ view Solution() {
 view Reading(chain: [Face], index: Int) {
   <span class="face">
     for space, glyph in chain[index].glyphs key space {
-      <GlyphIcon glyph={glyph} earlier={chain[max(index - 1, 0)].glyphs[space]}/>
+      <span class="space" class.used={not glyph.is_empty()}>
+        <GlyphIcon glyph={glyph} earlier={chain[max(index - 1, 0)].glyphs[space]}/>
+      </span>
     }
   </span>
   <span class="word">{chain[index].word()}</span>

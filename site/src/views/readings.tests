@@ -9,8 +9,10 @@ test "each word is counted and listed, up to the target" {
   expect tab.texts(css("#score h2")) == ["2 of 4 words"]
   expect tab.is_visible("The longest chain from FOX has 4.")
   expect tab.texts(css("#readings li")) == ["FOX", "POX", "still to find", "still to find"]
-  expect tab.attribute(css("#readings li:nth-child(2) svg:nth-child(2) .added"), "d")
+  expect tab.attribute(css("#readings li:nth-child(2) .space:nth-child(2) .added"), "d")
     == "M12 0L6 10"
+  expect tab.count(css("#readings li:nth-child(2) .space")) == 5
+  expect tab.count(css("#readings li:nth-child(2) .used")) == 3
   cut_all(tab, ".BOX. .BOXY")
   expect tab.texts(css("#readings li")) == ["FOX", "POX", "BOX", "BOXY"]
   expect advice(tab) == "No word can follow BOXY. You found a longest chain!"
