@@ -11,8 +11,12 @@
 
 .workbench :global(#tile) {
   border-radius: 4% / 6.4%;
-  outline-color: var(--edge);
   box-shadow: 0 1rem 1.6rem -0.7rem rgb(0 0 0 / 0.7);
+}
+
+.workbench :global(#tile:focus-visible) {
+  outline: 3px solid var(--gold);
+  outline-offset: 3px;
 }
 
 .workable {
