@@ -3,7 +3,7 @@ import ./bench
 import ./studio
 
 pub live sentence = if studio.is_viewing_best {
-  "This is your best tile from {studio.shown.history[0].word()}. It's only for looking at."
+  "This is your best tile from {studio.shown.history[0].word()}. It can't be changed."
 } else if bench.is_workable {
   guidance()
 } else {

@@ -25,11 +25,15 @@ p {
   display: grid;
   place-content: center;
   min-height: 2.75rem;
+  color: var(--ember);
   text-align: center;
 }
 
+button.best {
+  border: 1px solid;
+}
+
 strong.best {
-  color: var(--gold);
   font: 1.1rem var(--font-heading);
   border-block: 1px solid;
 }
@@ -39,6 +43,7 @@ strong.best {
   #score {
     grid-template-columns: 1fr auto;
     gap: 0 0.5rem;
+    margin-block-end: 0.25rem;
   }
 
   .best {
