@@ -15,6 +15,15 @@ fn guidance() -> Text {
     return "{letter.capital()} won't fit in space {bench.sketch.cursor + 1}, since it would lose a scratch."
   }
 
+  if bench.slip is some(slip) {
+    reason = match slip {
+      :misfit(letter) => "The {letter.capital()} didn't fit"
+      :overrun => "Your letters ran past the last space"
+    }
+
+    return "{reason}, so nothing can be cut. Backspace or Escape takes letters back."
+  }
+
   match bench.verdict {
     :blank => prompt()
     :unlisted(_) | :has_gap if bench.is_showing_hint =>

@@ -19,6 +19,9 @@ var hinted: Face? = none
 
 pub live sketch = @draft.sketch
 pub live misfit = @draft.misfit
+pub live typed = @draft.typed()
+pub live slip = @draft.slip()
+pub live ready_word = @draft.ready_word()
 pub live is_showing_hint = @hinted == @sketch.pencil
 pub live face = studio.tile.face()
 pub live is_workable = not studio.is_viewing_best and not studio.tile.is_finished()
@@ -67,7 +70,7 @@ pub fn hint() {
 
 pub fn cut() {
   if studio.is_viewing_best { return }
-  if studio.cut(@sketch.over(@face)) { playback.show_cut() }
+  if studio.cut(@ready_word else return) { playback.show_cut() }
 }
 
 pub action start_afresh() {

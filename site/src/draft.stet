@@ -1,7 +1,7 @@
 // A sketch on a tile, and the letters that were typed to make it.
 import ./alphabet { Letter }
 import ./face { Face, Space, space_count }
-import ./glyph { Glyph }
+import ./glyph { Glyph, Stroke }
 import ./sketch { Sketch }
 import ./tile { Tile }
 
@@ -59,6 +59,30 @@ fn Run.can_start_at(self, first: Space, tile: Tile) -> Bool {
   @face_from(first) is some(word) and tile.allows(word)
 }
 
+// Why a run's letters can't just fill the spaces from where it began.
+pub type Slip = misfit(Letter) | overrun
+
+// Each letter has a space of its own, and has every stroke that's cut there.
+spec fn Run.fits(self, cut: Face) -> Bool {
+  @start + @letters.size <= space_count and every i in 0..@letters.size {
+    every stroke: Stroke {
+      if cut.glyphs[@start + i].bears(stroke) { @letters[i].glyph().bears(stroke) }
+    }
+  }
+}
+
+// The first thing that went wrong.
+fn Run.slip(self, cut: Face) -> Slip? {
+  claim (result is none) == @fits(cut)
+
+  for i, letter in @letters {
+    if @start + i >= space_count { return :overrun }
+    if not letter.glyph().contains(cut.glyphs[@start + i]) { return :misfit(letter) }
+  }
+
+  none
+}
+
 // Fills spaces one at a time. The last letter comes back too, if it didn't fit.
 fn Run.written_from(self, first: Space, cut: Face) -> (Sketch, Letter?) {
   claim if @face_from(first) is some(word) and word.keeps(cut) {
@@ -108,6 +132,38 @@ pub fn Draft.new(take tile: Tile) -> Draft {
   claim result.run is none and result.sketch.pencil == Face {}
 
   Draft { sketch: Sketch.blank(tile.face()), tile }
+}
+
+// The run's letters, in capitals. It's empty if there's no run.
+pub fn Draft.typed(self) -> Text {
+  (@run?.letters else []).map(letter => letter.capital()).join("")
+}
+
+// What's wrong with the run, unless it spells a word that can follow.
+pub fn Draft.slip(self) -> Slip? {
+  claim (result is not none) == @has_slipped()
+
+  run = try @run
+  if run.place(@tile) is none { run.slip(@tile.face()) } else { none }
+}
+
+spec fn Draft.has_slipped(self) -> Bool {
+  @run is some(run)
+    and not run.fits(@tile.latest())
+    and every first in 0..space_count { not run.can_follow_at(first, @tile) }
+}
+
+// The word that a cut would make. It's none if nothing can be cut.
+pub fn Draft.ready_word(self) -> Face? {
+  spec shown = @sketch.over(@tile.latest())
+  claim if @tile.may_become(shown) and not @has_slipped() {
+    result == shown
+  } else {
+    result is none
+  }
+
+  word = @sketch.over(@tile.face())
+  if @slip() is none and @tile.allows(word) { word } else { none }
 }
 
 pub fn Draft.type_letter(edit self, letter: Letter) {

@@ -49,6 +49,7 @@ test "every word that can follow a starting word can be typed on it" {
       var draft = Draft(tile)
       type_all(edit draft, face.word())
       expect draft.sketch.verdict(tile) == :ready(face.word())
+      expect draft.ready_word()?.word() == face.word()
     }
   }
 }
@@ -73,6 +74,22 @@ fn Model.sketch(self) -> Sketch {
   }
 
   sketch
+}
+
+// Nothing can be cut if a letter of the run was turned away, or came after the last space was
+// filled.
+fn Model.ready_word(self) -> Face? {
+  cut = face_of("..IF.")
+  words = faces_of(followers)
+  if not words.any(face => face.word() == @typed) {
+    for i, earlier in @earlier {
+      var sketch = copy earlier
+      letter = Letter.parse(@typed[i..i + 1]) else panic("only letters are typed")
+      if not sketch.write(letter, cut) or @earlier[0].cursor + i > 4 { return none }
+    }
+  }
+
+  words.first_where(face => face == @sketch().over(cut))
 }
 
 fn Model.type_letter(edit self, letter: Letter) {
@@ -131,5 +148,6 @@ test "a draft agrees with the rules for typing, whatever comes between the lette
 
     if by_hand != model.sketch() { model = Model { filled: by_hand } }
     expect draft.sketch == model.sketch()
+    expect draft.typed() == model.typed and draft.ready_word() == model.ready_word()
   }
 }

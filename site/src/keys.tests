@@ -1,6 +1,6 @@
 import json
 import test_tabs { BrowserTab, css }
-import ./player { open_silent_game, press_all, reading }
+import ./player { advice, open_silent_game, press_all, reading }
 import ./progress { Progress }
 
 with test_tabs
@@ -30,6 +30,37 @@ test "one letter that makes a word is enough" {
   tab = open_silent_game()
   press_all(tab, "p enter")
   expect reading(tab) == "POX"
+}
+
+test "a run that has slipped is shown, and cuts nothing until it's cleared" {
+  (tile, keys, typed, reason, word) = each(
+    ("AFT 1 of 5", "s h a r p", "SHARP", "P won't fit in space 5", "CART"),
+    ("AFT 1 of 5", "x c a r t", "XCART", "The X didn't fit, so nothing can be cut.", "CART"),
+    ("IF 1 of 11", "m a n y", "MANY", "Your letters ran past the last space, so nothing", "MAY"),
+  )
+  tab = open_silent_game()
+  tab.click(tile)
+  press_all(tab, "{keys} enter")
+  expect tab.texts(css("#run")) == ["Typed {typed} Can't be cut"] and tab.is_disabled("Cut")
+  expect advice(tab).starts_with(reason) and tab.stored(:unsent, "progress") is none
+
+  tab.press("escape")
+  expect tab.count(css("#run")) == 0
+  for letter in word.lower_ascii().chars { tab.press("{letter}") }
+  expect tab.texts(css("#run")) == ["Typed {word}"]
+  tab.press("enter")
+  expect reading(tab) == word and tab.count(css("#run")) == 0
+}
+
+test "a stray letter that left no pencil shows, and can be rubbed out" {
+  tab = open_silent_game()
+  tab.press("x")
+  expect tab.texts(css("#run strong")) == ["X"]
+  tab.click("Rub out")
+  press_all(tab, "p k")
+  expect tab.is_disabled("Cut")
+  tab.press("backspace")
+  expect tab.texts(css("#run")) == ["Typed P"] and tab.is_enabled("Cut POX")
 }
 
 // The patterns that have been cut on the last tile, as they're saved.

@@ -19,7 +19,8 @@ pub view Help(on.close) {
         <strong>"Pencil in a new word. "</strong>
         "It has to keep every stroke that's cut, in the same place. Drag from dot to dot, or choose "
         "a space and then pick or type a letter. You can also type a whole word, and it will find "
-        "its own place. Escape clears the way for another."
+        "its own place. The letters that you type show on the tile. If one doesn't fit, or there are "
+        "too many, nothing can be cut until they spell a word that can follow. Escape clears them."
       </li>
       <li>
         <strong>"Cut it, "</strong>

@@ -24,6 +24,45 @@
   touch-action: none;
 }
 
+.tile {
+  position: relative;
+}
+
+#run {
+  position: absolute;
+  inset: auto 1rem 0.3rem;
+  display: flex;
+  align-items: baseline;
+  gap: 0.6rem;
+  width: fit-content;
+  max-width: calc(100% - 2rem);
+  margin: 0 auto;
+  padding: 0.15rem 0.8rem;
+  border: 1px solid var(--edge);
+  border-radius: 7px;
+  background: #2a221d;
+  white-space: nowrap;
+  pointer-events: none;
+}
+
+/* A run that's too long to show loses its first letters, and not the ones just typed. */
+#run strong {
+  display: flex;
+  justify-content: end;
+  overflow: hidden;
+  font: 1.15rem var(--font-heading);
+  letter-spacing: 0.15em;
+}
+
+#run small {
+  color: var(--faded);
+}
+
+#run.slipped {
+  border-color: var(--ember);
+  color: var(--ember);
+}
+
 .toolbar {
   display: flex;
   flex-wrap: wrap;

@@ -14,7 +14,10 @@ import ./tile_picture { TilePicture }
 
 pub view Workbench() {
   <section class="workbench" aria-label="Workbench">
-    <WorkingTile/>
+    <div class="tile">
+      <WorkingTile/>
+      if bench.typed != "" { <TypedLetters/> }
+    </div>
     <div class="tools">
       // After a click on a tool, Enter should cut the word and not press that tool again.
       <div
@@ -67,6 +70,15 @@ view WorkingTile() {
   />
 }
 
+// They lie over the tile's edge, so that nothing moves when a run begins.
+view TypedLetters() {
+  <p id="run" class.slipped={bench.slip is not none}>
+    <small>"Typed "</small>
+    <strong>{bench.typed}</strong>
+    if bench.slip is not none { <small>" Can't be cut"</small> }
+  </p>
+}
+
 view FinishedButtons() {
   <div class="buttons">
     <button class="ghost" on.click={playback.replay()}><Icon name={icons.play}/>"Replay"</button>
@@ -87,11 +99,11 @@ view FinishedButtons() {
 view CuttingButtons() {
   <div class="buttons">
     <button class="ghost" on.click={bench.hint()}><Icon name={icons.lightbulb}/>"Hint"</button>
-    <button class="ghost" disabled={bench.verdict == :blank} on.click={bench.rub_out()}>
+    <button class="ghost" disabled={bench.verdict == :blank and bench.typed == ""} on.click={bench.rub_out()}>
       <Icon name={icons.eraser}/>"Rub out"
     </button>
-    <button class="primary" disabled={bench.verdict is not :ready(_)} on.click={bench.cut()}>
-      if bench.verdict is :ready(word) { "Cut {word}" } else { "Cut" }
+    <button class="primary" disabled={bench.ready_word is none} on.click={bench.cut()}>
+      if bench.ready_word is some(face) { "Cut {face.word()}" } else { "Cut" }
     </button>
   </div>
 }
