@@ -45,6 +45,26 @@ pub fn Progress.is_mastered(self, puzzle: Puzzle) -> Bool {
   @record(puzzle) == puzzle.target()
 }
 
+// Where "Next tile" goes on the first shelf.
+pub fn Progress.next_position(self, current: Puzzle, shelf: [Puzzle]) -> Int {
+  require shelf.size > 0
+  claim 0 <= result < shelf.size
+
+  // From a start that isn't there, it's the first that lacks its longest chain, or else the first.
+  claim if shelf.all(puzzle => puzzle.start != current.start) {
+    (every i in 0..result { @is_mastered(shelf[i]) })
+      and if @is_mastered(shelf[result]) {
+        result == 0 and shelf.all(puzzle => @is_mastered(puzzle))
+      }
+  }
+
+  if shelf.find_where(puzzle => puzzle.start == current.start) is some(position) {
+    return (position + 1) % shelf.size
+  }
+
+  shelf.find_where(puzzle => not @is_mastered(puzzle)) else 0
+}
+
 fn Progress.record(self, puzzle: Puzzle) -> Int {
   @best_tile(puzzle).map(best => best.history.size) else 0
 }

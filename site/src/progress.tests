@@ -1,8 +1,10 @@
 import ./helpers { face_of, faces_of, lexicon_of, small_tile }
 
-fn fox() -> Puzzle {
-  Puzzle.of(1, ".FOX.", small_tile().lexicon) else panic("FOX is listed")
+fn small_puzzle(start: Str) -> Puzzle {
+  Puzzle.of(start, small_tile().lexicon) else panic("that isn't a start")
 }
+
+fn fox() -> Puzzle { small_puzzle(".FOX.") }
 
 fn play_afresh(edit progress: Progress, patterns: Str) {
   progress.start_afresh(fox(), progress.tile(fox()))
@@ -30,7 +32,7 @@ test "a saved word that the rules don't allow is left out" {
 
 // FOX, in a later version of the game that has these words.
 fn fox_among(patterns: Str) -> Puzzle {
-  Puzzle.of(1, ".FOX.", lexicon_of(patterns)) else panic("FOX is listed")
+  Puzzle.of(".FOX.", lexicon_of(patterns)) else panic("FOX is listed")
 }
 
 test "a best tile isn't lost to a shorter one when a new word can follow it" {
@@ -69,7 +71,7 @@ fn faces_for(words: [Word]) -> List<Face> { words.map(word => face_of(word.patte
 test "two tiles agree with plain lists of words, through saving and loading" (
   moves: List<(Place, Move)>,
 ) {
-  shelf = [fox(), Puzzle.of(2, ".POX.", small_tile().lexicon) else panic("POX is listed")]
+  shelf = [fox(), Puzzle.of(".POX.", small_tile().lexicon) else panic("POX is listed")]
   var progress = Progress {}
   var working: List<List<Word>> = [[:fox], [:pox]]
   var best: List<List<Word>> = [[], []]
@@ -104,4 +106,20 @@ test "a saved tile that went from IF to TIGER is read back as TIGER" {
   var progress = Progress {}
   progress.working["..IF."] = ["TIGER"]
   expect progress.tile(puzzle).history == faces_of("..IF. TIGER")
+}
+
+test "from another start, the next tile is the first that lacks its longest chain, or else FOX" {
+  shelf = [".FOX.", ".POX.", ".BOX."].map(small_puzzle)
+  other = small_puzzle(".FOXY")
+  var progress = Progress {}
+  for (start, patterns, next) in [
+    (".BOX.", ".BOXY", 0),
+    (".FOX.", ".FOXY .BOXY", 0),
+    (".FOX.", ".POX. .BOX. .BOXY", 1),
+    (".POX.", ".BOX. .BOXY", 0),
+  ] {
+    progress.best[start] = patterns.words().list().map(pattern => "{pattern}")
+    expect progress.next_position(other, shelf) == next
+    expect shelf.map(puzzle => progress.next_position(puzzle, shelf)) == [1, 2, 0]
+  }
 }

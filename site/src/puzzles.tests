@@ -34,4 +34,8 @@ test "following the hints reaches every tile's target, by familiar words" {
 
 // A tile is saved under its start, so two with the same start would share their scratches.
 expect Set.of(starts).size == starts.size
-expect Puzzle.of(1, each(".ROX.", "FOX"), lexicon_of(".FOX.")) is none
+expect Puzzle.of(each(".ROX.", "FOX", ".POX."), lexicon_of(".FOX. .POX.")) is none
+expect Puzzle.of(".fox.", lexicon_of(".FOX. .POX."))?.start == ".FOX."
+
+// The first shelf's tiles look as they always have.
+expect all().map(puzzle => puzzle.seed()) == List.filled_by(18, i => i + 1)

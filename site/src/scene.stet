@@ -21,7 +21,7 @@ pub data Scene {
 
 pub fn Scene.of(puzzle: Puzzle, tile: Tile) -> Scene {
   fired = if tile.is_finished() { 1.0 } else { 0.0 }
-  Scene { seed: puzzle.number, target: puzzle.target(), history: tile.history, fired }
+  Scene { seed: puzzle.seed(), target: puzzle.target(), history: tile.history, fired }
 }
 
 // The same tile at an earlier moment.

@@ -6,6 +6,7 @@ import ./puzzles { Puzzle }
 import ./tile { Tile }
 
 pub var shelf = puzzles.all()
+pub live words = @shelf[0].fresh.lexicon
 
 // Of the browser's areas, only :unsent outlasts a crash. Earlier versions saved in :local, and what
 // they left there stands in until the first save.
@@ -14,7 +15,10 @@ live saved = storage.slot("progress", @saved_earlier.value, area: :unsent)
 live chosen = storage.slot<Text>("chosen", "")
 
 pub live progress = @saved.value
-pub live puzzle = @shelf.first_where(it => it.start == @chosen.value) else @shelf[0]
+
+pub live puzzle = @shelf.first_where(it => it.start == @chosen.value)
+  else (Puzzle.of(@chosen.value, @words) else @shelf[0])
+
 pub live tile = @progress.tile(@puzzle)
 pub live outlook = @tile.outlook()
 pub live other_best = @progress.other_best(@puzzle)
@@ -27,7 +31,7 @@ pub live shown = if @is_viewing_best and @other_best is some(best) { best } else
 
 // The viewing ends when any tab chooses another tile, or makes the one in play the best.
 task end_old_viewing {
-  restart on @puzzle.number, @other_best is none
+  restart on @puzzle.start, @other_best is none
 
   stop_viewing()
 }
@@ -56,5 +60,4 @@ pub fn start_afresh(choice: Puzzle, seen: Tile) {
 
 pub fn choose(choice: Puzzle) { @chosen.set(choice.start) }
 
-// Puzzles are numbered from one, so each one's number is the position of the next.
-pub fn choose_next() { choose(@shelf[@puzzle.number % @shelf.size]) }
+pub fn choose_next() { choose(@shelf[@progress.next_position(@puzzle, @shelf)]) }

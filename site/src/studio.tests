@@ -1,4 +1,4 @@
-import test_tabs { open_tab }
+import test_tabs { css, open_tab }
 import ./player { advice, cut_all, press_all, reading }
 
 with test_tabs
@@ -40,4 +40,15 @@ test "tiles that were saved on an earlier visit are still read, and outlast the 
   cut_all(tab, ".BOX.")
   tab.reload()
   expect reading(tab) == "BOX" and tab.is_visible("FOX 3 of 4")
+}
+
+test "any start that a word can follow may be the chosen one, and FOX stands in for the rest" {
+  (start, word, count) = each(
+    ("..I..", "I", "1 of 12 words"),
+    ("HEART", "FOX", "1 of 4 words"),
+    ("QZX..", "FOX", "1 of 4 words"),
+  )
+  tab = open_tab("/")
+  tab.store(:local, "chosen", "\"{start}\"")
+  expect reading(tab) == word and tab.texts(css("#score h2")) == [count]
 }

@@ -40,7 +40,7 @@ pub view Readings() {
     <button disabled={@history.size == 1 or studio.is_viewing_best} on.click={bench.start_afresh()}>
       <Icon name={icons.square_plus}/>"Start a fresh tile"
     </button>
-    if not bench.is_workable and @history.size < @target { <Solution key={studio.puzzle.number}/> }
+    if not bench.is_workable and @history.size < @target { <Solution key={studio.puzzle.start}/> }
   </aside>
 }
 

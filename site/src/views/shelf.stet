@@ -24,7 +24,7 @@ view ShelvedTile(puzzle: Puzzle) {
   <button
     class="plain"
     class.mastered={@tile.history.size == puzzle.target()}
-    aria-current={puzzle.number == studio.puzzle.number}
+    aria-current={puzzle.start == studio.puzzle.start}
     on.click={
       studio.choose(puzzle)
       Window.scroll_to("top")
