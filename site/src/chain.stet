@@ -68,7 +68,8 @@ fn longest_chains(allowed: [Face], rare: Set<Face>) -> List<List<Face>> {
 
   // All of a chain's faces but the first follow something. So a longest chain is a longest one
   // among those, with one more face in front.
-  later = allowed.filter(face => allowed.any(earlier => face.follows(earlier)))
+  firsts = Set.of(bare_among(allowed))
+  later = allowed.filter(face => not firsts.has(face))
 
   // Each round leaves out at least one face, so the search ends.
   spec bare = barest(allowed)
@@ -101,6 +102,36 @@ fn longest_chains(allowed: [Face], rare: Set<Face>) -> List<List<Face>> {
   }
 
   chains
+}
+
+// The faces that follow none of the others. This is where the search spends its time. Any other
+// face follows one of these, which is lighter, so the rest needn't be tried.
+fn bare_among(faces: [Face]) -> List<Face> {
+  claim every face in faces {
+    result.has(face) == every other in faces { not face.builds_on(other) }
+  }
+
+  var bare = List<Face>(), samples = List<u32>()
+  for (_, face) in faces.map(it => (it.weight(), it)).sorted_by(it => it.0) {
+    if not follows_any(face, bare, samples) {
+      bare.push(face)
+      samples.push(face.sample())
+    }
+  }
+
+  bare
+}
+
+fn follows_any(face: Face, others: [Face], samples: [u32]) -> Bool {
+  proved require samples == others.map(other => other.sample())
+  claim result == any other in others { face.builds_on(other) }
+
+  lacking = ~face.sample()
+  for i, sample in samples {
+    if (sample & lacking) == 0 and face.follows(others[i]) { return true }
+  }
+
+  false
 }
 
 // Puts a face in front of the most familiar of the chains that can come after it.

@@ -115,6 +115,12 @@ pub fn Face.follows(self, earlier: Face) -> Bool {
   @contains(earlier) and not earlier.contains(self)
 }
 
+// Every stroke adds to this, so a face weighs more than any that it follows.
+pub fn Face.weight(self) -> Int { @glyphs.sum(glyph => Int(glyph.bits)) }
+
+// The strokes of two spaces, as one number. It's far quicker to compare than a whole face.
+pub fn Face.sample(self) -> u32 { (u32(@glyphs[1].bits) << 16) | @glyphs[3].bits }
+
 // A hand goes from left to right, and cuts each space's strokes in the order that they're listed.
 pub spec fn is_in_cutting_order(scratches: [Scratch]) -> Bool {
   every later in 0..scratches.size {

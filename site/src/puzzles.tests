@@ -7,6 +7,16 @@ test "each tile's target is the length of its longest chain" {
     == [4, 5, 5, 5, 5, 6, 6, 6, 6, 6, 7, 7, 7, 8, 8, 9, 10, 11]
 }
 
+// So were these, which are how many starts have each target from 2 to 12.
+test "the list allows 6,200 starts, with targets of up to 12" {
+  set_time_limit(3m)
+  words = Frozen.of(lexicon.built_in())
+  targets = words.faces.filter_map(face => Puzzle.at(face, words)?.target())
+  expect targets.size == 6200
+  expect List.filled_by(11, i => targets.count(target => target == i + 2))
+    == [2893, 1533, 847, 459, 251, 117, 57, 25, 10, 5, 3]
+}
+
 test "no tile's longest chain has a rare word" {
   rare = lexicon.built_in().rare
   for puzzle in all() {
