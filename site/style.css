@@ -70,6 +70,7 @@ main {
   display: grid;
   grid-template:
     "workbench score" auto
+    "workbench menu" auto
     "workbench readings" 1fr
     / minmax(0, 1fr) 17rem;
   gap: 0.5rem 2rem;
@@ -81,6 +82,6 @@ main {
   }
 
   main {
-    grid-template: "score" "workbench" "." 1rem "readings" / minmax(0, 1fr);
+    grid-template: "score" "workbench" "." 0.25rem "menu" "." 0.25rem "readings" / minmax(0, 1fr);
   }
 }

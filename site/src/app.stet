@@ -6,6 +6,7 @@ import ./progress { Progress }
 import ./sound
 import ./studio
 import ./views/help { Help }
+import ./views/menu { Menu }
 import ./views/readings { Readings }
 import ./views/score { Score }
 import ./views/shelf { Shelf }
@@ -39,6 +40,7 @@ view Page() {
     <main>
       <Score/>
       <Workbench/>
+      <Menu/>
       <Readings/>
     </main>
     <Shelf/>

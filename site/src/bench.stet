@@ -5,6 +5,7 @@ import ./draft { Draft }
 import ./face { Face, Scratch }
 import ./playback
 import ./point { Point }
+import ./puzzles { Puzzle }
 import ./studio
 import ./tile { Tile }
 import ./tracing { Trail }
@@ -41,6 +42,13 @@ task clear_old_sketch {
   restart on studio.tile.history, studio.is_viewing_best
 
   rub_out()
+}
+
+// Chooses a start, and brings the player to its tile.
+pub fn go_to(puzzle: Puzzle) {
+  studio.choose(puzzle)
+  Window.scroll_to("top")
+  Window.focus("tile")
 }
 
 pub fn type_letter(letter: Letter) { @draft.type_letter(letter) }

@@ -28,6 +28,14 @@ fn all_placings(words: Str) -> List<Face> {
   faces
 }
 
+// Every place where a word can stand, from left to right. It may be in either case, and there are
+// none unless it's listed.
+pub fn Lexicon.places_of(self, word: Str) -> List<Face> {
+  capitals = word.upper_ascii()
+  if capitals.size > space_count or not capitals.bytes.all(it => it is 'A'..='Z') { return [] }
+  placings(capitals).filter(face => @faces.has(face))
+}
+
 // A word may start in any space that leaves it room, and has no gaps.
 fn placings(word: Str) -> List<Face> {
   claim every face in result { face.is_legible() }

@@ -6,6 +6,9 @@ fn patterns_of(word: Str) -> List<Text> { placings(word).map(face => face.patter
 expect patterns_of("FOX") == ["FOX..", ".FOX.", "..FOX"]
 expect patterns_of("HEART") == ["HEART"]
 
+expect built_in().places_of("fOx") == placings("FOX")
+expect built_in().places_of(each("", "QZX", ".FOX", "F X", "FOXIER", "FOXIEST", "FÖX")) == []
+
 test "every word fits a tile, is read back as itself, and is listed once" {
   words = familiar_words.words().list() + rare_words.words().list()
   for word in words { expect placings(word)[0].word() == word }

@@ -31,6 +31,21 @@ pub fn cut_all(tab: BrowserTab, patterns: Str) {
   }
 }
 
+// Opens "New tile", and asks for a word.
+pub fn ask_for(tab: BrowserTab, word: Str) {
+  tab.click("New tile")
+  tab.type("Starting word", word)
+  tab.press("enter")
+}
+
+// Chooses a start such as ".CAT.", by way of "New tile".
+pub fn pick_start(tab: BrowserTab, pattern: Str) {
+  ask_for(tab, pattern.replace(".", ""))
+  tab.click(css("#places button", showing: pattern))
+}
+
+pub fn count(tab: BrowserTab) -> Text { tab.texts(css("#score h2")).join("") }
+
 pub fn advice(tab: BrowserTab) -> Text { tab.texts(css("#advice")).join("") }
 
 pub fn reading(tab: BrowserTab) -> Text {

@@ -3,16 +3,6 @@
   max-width: none;
 }
 
-header {
-  display: flex;
-  align-items: center;
-  justify-content: space-between;
-}
-
-h2 {
-  font-size: 1.5rem;
-}
-
 ol li {
   margin-block: 0.4rem;
 }

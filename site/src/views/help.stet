@@ -1,19 +1,13 @@
 // The rules, and a chart of what each letter can become.
 import icons { Icon }
-import widgets/dialog
 import widgets/shortcuts
 import ../alphabet { Letter, letters_after }
 import ../keys
+import ./card { Card }
 import ./glyph_icon { GlyphIcon }
 
 pub view Help(on.close) {
-  <dialog.Dialog class="help" aria-label="How to play" on.close={on.close()}>
-    <header>
-      <h2>"How to play"</h2>
-      <button class="ghost icon" aria-label="Close" on.click={on.close()}>
-        <Icon name={icons.x}/>
-      </button>
-    </header>
+  <Card class="help" title="How to play" on.close={on.close()}>
     <ol>
       <li>
         <strong>"Pencil in a new word. "</strong>
@@ -39,7 +33,7 @@ pub view Help(on.close) {
     <p class="muted">"The other letters can't change."</p>
     <h3 class="wide-only">"Keys"</h3>
     <shortcuts.Sheet class="wide-only" commands={keys.commands}/>
-  </dialog.Dialog>
+  </Card>
 }
 
 view Changes(letter: Letter) {

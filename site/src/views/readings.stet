@@ -4,7 +4,7 @@ import ../face { Face }
 import ../bench
 import ../playback
 import ../studio
-import ./glyph_icon { GlyphIcon }
+import ./face_icon { FaceIcon }
 
 pub view Readings() {
   live history = studio.shown.history
@@ -57,12 +57,6 @@ view Solution() {
 
 // One word of a chain, with the strokes that it added picked out.
 view Reading(chain: [Face], index: Int) {
-  <span class="face">
-    for space, glyph in chain[index].glyphs key space {
-      <span class="space" class.used={not glyph.is_empty()}>
-        <GlyphIcon glyph={glyph} earlier={chain[max(index - 1, 0)].glyphs[space]}/>
-      </span>
-    }
-  </span>
+  <FaceIcon face={chain[index]} earlier={chain[max(index - 1, 0)]}/>
   <span class="word">{chain[index].word()}</span>
 }

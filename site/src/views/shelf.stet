@@ -1,4 +1,5 @@
 // Every tile, each shown at its best.
+import ../bench
 import ../puzzles { Puzzle }
 import ../scene { Scene }
 import ../studio
@@ -25,11 +26,7 @@ view ShelvedTile(puzzle: Puzzle) {
     class="plain"
     class.mastered={@tile.history.size == puzzle.target()}
     aria-current={puzzle.start == studio.puzzle.start}
-    on.click={
-      studio.choose(puzzle)
-      Window.scroll_to("top")
-      Window.focus("tile")
-    }
+    on.click={bench.go_to(puzzle)}
   >
     <TilePicture scene={Scene.of(puzzle, @tile)} pixels={400} aria-hidden="true"/>
     <span>

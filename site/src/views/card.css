@@ -1,0 +1,9 @@
+header {
+  display: flex;
+  align-items: center;
+  justify-content: space-between;
+}
+
+h2 {
+  font-size: 1.5rem;
+}
