@@ -9,7 +9,7 @@ import ./views/help { Help }
 import ./views/menu { Menu }
 import ./views/readings { Readings }
 import ./views/score { Score }
-import ./views/shelf { Shelf }
+import ./views/shelf { OwnShelf, Shelf }
 import ./views/workbench { Workbench }
 
 // A tile is only scrapped if it's finished, or the player has agreed.
@@ -44,6 +44,7 @@ view Page() {
       <Readings/>
     </main>
     <Shelf/>
+    <OwnShelf/>
     if @shows_help { <Help on.close={@shows_help = false}/> }
     <dialog.ConfirmDialog/>
   </div>

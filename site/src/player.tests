@@ -46,6 +46,8 @@ pub fn pick_start(tab: BrowserTab, pattern: Str) {
 
 pub fn count(tab: BrowserTab) -> Text { tab.texts(css("#score h2")).join("") }
 
+pub fn own_tiles(tab: BrowserTab) -> List<Text> { tab.texts(css("#own-shelf li")) }
+
 pub fn advice(tab: BrowserTab) -> Text { tab.texts(css("#advice")).join("") }
 
 pub fn reading(tab: BrowserTab) -> Text {

@@ -6,7 +6,8 @@ import ./puzzles { Puzzle }
 import ./tile { Tile }
 
 // Both maps go from a puzzle's start to the words that were cut after it. `working` has the tiles
-// that are in play, and `best` has the longest of the finished ones.
+// that are in play, in the order of their first cuts, and `best` has the longest of the finished
+// ones.
 pub data Progress { working: Map<Text, List<Text>> = Map(), best: Map<Text, List<Text>> = Map() }
 pub Progress is Json
 
@@ -43,6 +44,16 @@ pub fn Progress.is_mastered(self, puzzle: Puzzle) -> Bool {
   claim result == (@best_tile(puzzle) is some(best) and best.history.size == puzzle.target())
 
   @record(puzzle) == puzzle.target()
+}
+
+// The second shelf has the starts that have been cut and aren't on the first, with the newest
+// first.
+pub fn Progress.own_starts(self) -> List<Text> {
+  claim every start: Text {
+    result.has(start) == (@working.has(start) and not puzzles.starts.has(start))
+  }
+
+  @working.keys().filter(start => not puzzles.starts.has(start)).reversed()
 }
 
 // Where "Next tile" goes on the first shelf.
@@ -140,6 +151,13 @@ pub fn Progress.cut(edit self, puzzle: Puzzle, next: Face) -> Bool {
 
   claim @differs_only_in(old self, puzzle)
 
+  // A start joins those that have been cut at its first cut, as the newest, and none leaves.
+  claim if result and not (old @working).has(puzzle.start) {
+    @working.keys() == (old @working).keys() + [puzzle.start]
+  } else {
+    @working.keys() == (old @working).keys()
+  }
+
   // What's saved spells out the tile, so that another version can read it too.
   claim if result {
     @working.get(puzzle.start) is some(saved)
@@ -186,8 +204,11 @@ pub fn Progress.start_afresh(edit self, puzzle: Puzzle, seen: Tile) {
   claim every face in was.history { seen.history.has(face) or @tile(puzzle).history.has(face) }
   claim identical(@best_tile(puzzle), (old self).best_tile(puzzle))
   claim @differs_only_in(old self, puzzle)
+  claim @working.keys() == (old @working).keys()
 
-  if @tile(puzzle).history == seen.history { @working[puzzle.start] = [] }
+  if @tile(puzzle).history == seen.history and @working.has(puzzle.start) {
+    @working[puzzle.start] = []
+  }
 }
 
 // The patterns are those of a history's words, after its first.

@@ -123,3 +123,14 @@ test "from another start, the next tile is the first that lacks its longest chai
     expect shelf.map(puzzle => progress.next_position(puzzle, shelf)) == [1, 2, 0]
   }
 }
+
+test "my shelf is in the order of first cuts, through later cuts, fresh starts and saving" {
+  var progress = Progress {}
+  (pox, box, foxy) = (small_puzzle(".POX."), small_puzzle(".BOX."), small_puzzle(".FOXY"))
+  progress.start_afresh(foxy, foxy.fresh)
+  expect not progress.cut(foxy, face_of(".BOX."))
+  expect progress.cut(pox, face_of(".BOX.")) and progress.cut(fox(), face_of(".BOX."))
+  expect progress.cut(box, face_of(".BOXY")) and progress.cut(pox, face_of(".BOXY"))
+  progress.start_afresh(pox, progress.tile(pox))
+  expect json.decode<Progress>(json.encode(progress)).own_starts() == [".BOX.", ".POX."]
+}

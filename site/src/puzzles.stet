@@ -4,7 +4,7 @@ import ./lexicon { Lexicon }
 import ./tile { Tile }
 
 // Each of these has a longest chain that needs none of the rare words.
-const starts: List<Text> = [
+pub const starts: List<Text> = [
   ".FOX.", "..AFT", "...OW", "..FUN", "..TIE", "..US.",
   ".KIN.", "...ON", ".LID.", "..ICE", "..OIL", ".HID.",
   "..LIT", "..AT.", "..ILK", "..IN.", ".A...", "..IF.",

@@ -21,6 +21,7 @@ pub live puzzle = @shelf.first_where(it => it.start == @chosen.value)
 
 pub live tile = @progress.tile(@puzzle)
 pub live outlook = @tile.outlook()
+pub live own_starts = @progress.own_starts()
 pub live other_best = @progress.other_best(@puzzle)
 
 // Each tab has its own, and it isn't saved.

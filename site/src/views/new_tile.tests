@@ -1,5 +1,5 @@
 import test_tabs { css, role }
-import ../player { ask_for, count, cut_all, open_silent_game, pick_start, press_all, reading }
+import ../player { count, cut_all, open_silent_game, own_tiles, pick_start, press_all, reading }
 
 with test_tabs
 
@@ -36,12 +36,12 @@ test "a start is the same tile however it's reached, and another place is anothe
   tab = open_silent_game()
   press_all(tab, "p enter")
   pick_start(tab, ".FOX.")
-  expect reading(tab) == "POX" and count(tab) == "2 of 4 words"
+  expect reading(tab) == "POX" and count(tab) == "2 of 4 words" and own_tiles(tab) == []
 
   pick_start(tab, "..FOX")
   expect reading(tab) == "FOX" and count(tab) == "1 of 5 words" and tab.is_focused(css("#tile"))
   cut_all(tab, "..POX ..BOX INBOX UNBOX")
-  expect count(tab) == "5 of 5 words"
+  expect count(tab) == "5 of 5 words" and own_tiles(tab) == ["··FOX 5 of 5"]
   tab.click("FOX 2 of 4")
   expect reading(tab) == "POX"
 }

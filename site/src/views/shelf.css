@@ -25,6 +25,10 @@ ul {
   list-style: none;
 }
 
+.own-row {
+  padding-block-end: 1.6rem;
+}
+
 li {
   margin: 0;
 }

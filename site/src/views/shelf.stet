@@ -5,6 +5,9 @@ import ../scene { Scene }
 import ../studio
 import ./tile_picture { TilePicture }
 
+// This is one plank on a wide screen, and two on a phone.
+const tiles_to_a_row = 6
+
 pub view Shelf() {
   live mastered = studio.shelf.count(puzzle => studio.progress.is_mastered(puzzle))
 
@@ -14,12 +17,44 @@ pub view Shelf() {
       <p>"{@mastered} of {studio.shelf.size} tiles have their longest chain"</p>
     </header>
     <ul>
-      for puzzle in studio.shelf { <li><ShelvedTile puzzle={puzzle}/></li> }
+      for puzzle in studio.shelf {
+        <li><ShelvedTile puzzle={puzzle} label={puzzle.fresh.face().word()}/></li>
+      }
     </ul>
   </section>
 }
 
-view ShelvedTile(puzzle: Puzzle) {
+// Each tile needs a search and a painting, so only the rows that are nearly in view are drawn.
+pub view OwnShelf() {
+  live rows = studio.own_starts.chunks(tiles_to_a_row).list()
+
+  <section id="own-shelf">
+    <header>
+      <h2>"Your tiles"</h2>
+      if @rows.is_empty() { <p>"Any other start joins this shelf at its first cut."</p> }
+    </header>
+    if not @rows.is_empty() {
+      <div>
+        for i, row in @rows key i row_height 170 {
+          <ul class="own-row">
+            for start in row { <OwnTile start={start}/> }
+          </ul>
+        }
+      </div>
+    }
+  </section>
+}
+
+// A word may be here in several places, so its label has a dot for each empty space.
+view OwnTile(start: Str) {
+  live puzzle = Puzzle.of(start, studio.words)
+
+  if @puzzle is some(puzzle) and puzzle.start == start {
+    <li><ShelvedTile puzzle={puzzle} label={start.replace(".", "·")}/></li>
+  }
+}
+
+view ShelvedTile(puzzle: Puzzle, label: Str) {
   live tile = studio.progress.best_tile(puzzle) else studio.progress.tile(puzzle)
 
   <button
@@ -30,7 +65,7 @@ view ShelvedTile(puzzle: Puzzle) {
   >
     <TilePicture scene={Scene.of(puzzle, @tile)} pixels={400} aria-hidden="true"/>
     <span>
-      "{@tile.history[0].word()} "<small>"{@tile.history.size} of {puzzle.target()}"</small>
+      "{label} "<small>"{@tile.history.size} of {puzzle.target()}"</small>
     </span>
   </button>
 }

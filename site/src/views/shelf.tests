@@ -1,5 +1,10 @@
-import test_tabs { css, open_tab }
-import ../player { cut_all, press_all, reading, surface_at }
+import json
+import test_tabs { css, open_tab, wait }
+import ../lexicon
+import ../progress { Progress }
+import ../player {
+  count, cut_all, open_silent_game, own_tiles, pick_start, press_all, reading, surface_at,
+}
 
 with test_tabs
 
@@ -103,4 +108,61 @@ test "a tab that still shows a finished tile doesn't scrap the one that has take
   expect reading(tab) == "BOX"
   tab.reload()
   expect reading(tab) == "BOX"
+}
+
+test "a start of my own joins my shelf at its first cut, and doesn't count among the 18" {
+  set_time_limit(120s)
+  tab = open_silent_game()
+  pick_start(tab, ".CAT.")
+  expect own_tiles(tab) == []
+  cut_all(tab, ".CATS")
+  expect own_tiles(tab) == ["·CAT· 2 of 6"]
+  cut_all(tab, ".EATS FEATS PEATS BEATS")
+  tab.reload()
+  expect reading(tab) == "BEATS" and count(tab) == "6 of 6 words" and tab.is_visible("Replay")
+  expect surface_at(tab, player.eye_of_bird) == :clay
+  expect own_tiles(tab) == ["·CAT· 6 of 6"]
+  expect tab.is_visible("0 of 18 tiles have their longest chain")
+  tab.click("Next tile")
+  expect reading(tab) == "FOX"
+}
+
+test "from a start of my own, the next tile is the first that lacks its longest chain" {
+  tab = open_silent_game()
+  tab.store(
+    :unsent,
+    "progress",
+    `{"best":{".FOX.":[".POX.",".BOX.",".BOXY"]},"working":{".CAT.":[".BATH"]}}`,
+  )
+  tab.click("·CAT· 2 of 6")
+  tab.click("Next tile")
+  expect reading(tab) == "AFT"
+}
+
+test "what isn't a start in storage stays off my shelf" {
+  tab = open_silent_game()
+  tab.store(:unsent, "progress", `{"working":{"?":[],"HEART":[],".cat.":[],".fox.":[],"..CAT":[]}}`)
+  expect own_tiles(tab) == ["··CAT 1 of 5"]
+}
+
+test "with 200 tiles of my own, few are drawn at once, and the oldest can still be reached" {
+  set_time_limit(120s)
+  faces = lexicon.built_in().faces
+  var progress = Progress {}
+  for face in faces {
+    if progress.own_starts().size == 200 { break }
+    progress.working[face.pattern()] = [
+      (faces.first_where(it => it.follows(face)) else continue).pattern(),
+    ]
+  }
+
+  tab = open_silent_game()
+  tab.store(:unsent, "progress", json.encode(progress))
+  tab.reload()
+  press_all(tab, "p enter")
+  expect reading(tab) == "POX" and tab.count(css("#own-shelf canvas")) <= 60
+  expect own_tiles(tab)[0].starts_with(progress.own_starts()[0].replace(".", "·"))
+  tab.scroll_by(css("h1"), 0.0, 20000.0)
+  wait(1s)
+  expect own_tiles(tab).last() == "A···· 2 of 7"
 }
