@@ -1,0 +1,37 @@
+import clock { FakeClock }
+import test_tabs { BrowserTab, css, open_blank_tab, wait }
+import ../player { count, cut_all, own_tiles, reading }
+
+with test_tabs
+
+fn open_in(zone: Str) -> BrowserTab {
+  tab = open_blank_tab(browser: zone)
+  tab.set_time_zone(zone)
+  tab.visit("/")
+  tab.set_frame_rate(5)
+  tab.click("Turn sound off")
+  tab
+}
+
+// It's 00:30 on 1 March 2027 in Tokyo, and still February in UTC.
+const tokyo_morning = 1_803_828_600_000
+
+test "today's tile goes by the local date, and midnight changes only the button"
+    with Clock = FakeClock { ms: tokyo_morning } {
+  set_time_limit(120s)
+  tokyo = open_in("Asia/Tokyo")
+  tokyo.click("Today's tile")
+  expect tokyo.stored(:local, "chosen") == `".RIM."` and count(tokyo) == "1 of 5 words"
+  tokyo.close()
+
+  // Then it's 23:30 on 1 March in New York, and 2 March in UTC.
+  wait(37h)
+  new_york = open_in("America/New_York")
+  new_york.click("Today's tile")
+  expect new_york.stored(:local, "chosen") == `".RIM."`
+  cut_all(new_york, "PRIM.")
+  wait(1h)
+  expect reading(new_york) == "PRIM" and own_tiles(new_york) == ["·RIM· 2 of 5"]
+  new_york.click("Today's tile")
+  expect reading(new_york) == "PILL" and count(new_york) == "1 of 7 words"
+}
