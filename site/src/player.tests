@@ -1,4 +1,5 @@
 // What the page tests do and look at.
+import codec
 import test_tabs { BrowserTab, css, open_tab, wait }
 
 // With few frames, an animation is quick to test.
@@ -45,6 +46,21 @@ pub fn pick_start(tab: BrowserTab, pattern: Str) {
 }
 
 pub fn count(tab: BrowserTab) -> Text { tab.texts(css("#score h2")).join("") }
+
+// The address of a link that's made by hand, from patterns that have spaces between them.
+pub fn link_to(patterns: Str) -> Text {
+  "/#{patterns.words().list().size}-{codec.hex(patterns.replace(" ", ""))}"
+}
+
+// Presses "Share", and returns the link that's copied and shown, without its site.
+pub fn share(tab: BrowserTab) -> Text {
+  tab.click("Share")
+  copied = tab.copied() else ""
+  expect tab.value("Link") == copied and tab.is_visible("The link has been copied.")
+  expect copied.starts_with("http")
+  tab.click("Close")
+  "/#{copied.cut_text("/#").1 else ""}"
+}
 
 pub fn own_tiles(tab: BrowserTab) -> List<Text> { tab.texts(css("#own-shelf li")) }
 

@@ -40,6 +40,19 @@ pub fn Progress.other_best(self, puzzle: Puzzle) -> Tile? {
   if best.history == @tile(puzzle).history { none } else { best }
 }
 
+// What a link to the tile holds. That's its whole chain if it's finished or the best, and else just
+// its start.
+pub fn Progress.chain_to_share(self, puzzle: Puzzle, tile: Tile) -> List<Face> {
+  claim if tile.is_finished() or @best_tile(puzzle)?.history == tile.history {
+    result == tile.history
+  } else {
+    result == [tile.history[0]]
+  }
+
+  is_best = @best_tile(puzzle)?.history == tile.history
+  if is_best or tile.is_finished() { tile.history } else { [tile.history[0]] }
+}
+
 pub fn Progress.is_mastered(self, puzzle: Puzzle) -> Bool {
   claim result == (@best_tile(puzzle) is some(best) and best.history.size == puzzle.target())
 
