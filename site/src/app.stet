@@ -1,6 +1,7 @@
 // One More Scratch: turn one word into another by scratching more strokes into a clay tile.
 import icons { Icon }
 import widgets/dialog
+import ./inbox
 import ./keys
 import ./progress { Progress }
 import ./sound
@@ -8,6 +9,7 @@ import ./studio
 import ./views/help { Help }
 import ./views/menu { Menu }
 import ./views/readings { Readings }
+import ./views/refused_link { RefusedLink }
 import ./views/score { Score }
 import ./views/shelf { OwnShelf, Shelf }
 import ./views/workbench { Workbench }
@@ -37,6 +39,7 @@ view Page() {
         </button>
       </div>
     </header>
+    if inbox.refusal is some(refusal) { <RefusedLink refusal={refusal}/> }
     <main>
       <Score/>
       <Workbench/>

@@ -1,6 +1,6 @@
 // What the page tests do and look at.
 import codec
-import test_tabs { BrowserTab, css, open_tab, wait }
+import test_tabs { BrowserTab, TabStorageArea, css, open_tab, wait }
 
 // With few frames, an animation is quick to test.
 pub fn open_game() -> BrowserTab {
@@ -60,6 +60,12 @@ pub fn share(tab: BrowserTab) -> Text {
   expect copied.starts_with("http")
   tab.click("Close")
   "/#{copied.cut_text("/#").1 else ""}"
+}
+
+pub fn all_saved(tab: BrowserTab) -> List<(Text, Text?)> {
+  [TabStorageArea.local, :unsent].flat_map(
+    area => tab.stored_keys(area).map(key => (key, tab.stored(area, key)))
+  )
 }
 
 pub fn own_tiles(tab: BrowserTab) -> List<Text> { tab.texts(css("#own-shelf li")) }

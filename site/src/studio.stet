@@ -1,6 +1,7 @@
 // The player's tiles, and which of them is on the bench.
 import storage
 import ./face { Face }
+import ./link
 import ./progress { Progress }
 import ./puzzles { Puzzle }
 import ./tile { Tile }
@@ -14,6 +15,9 @@ live saved_earlier = storage.slot("progress", Progress {})
 live saved = storage.slot("progress", @saved_earlier.value, area: :unsent)
 live chosen = storage.slot<Text>("chosen", "")
 
+// The code of the link that sent a tile. It's checked again whenever it's read.
+live sent_code = storage.slot<Text>("sent", "")
+
 pub live progress = @saved.value
 
 pub live puzzle = @shelf.first_where(it => it.start == @chosen.value)
@@ -23,6 +27,9 @@ pub live tile = @progress.tile(@puzzle)
 pub live outlook = @tile.outlook()
 pub live own_starts = @progress.own_starts()
 pub live other_best = @progress.other_best(@puzzle)
+
+live sent = link.tile_in(@sent_code.value, @puzzle)
+pub live sent_word_count = @sent?.history.size
 
 // Each tab has its own, and it isn't saved.
 pub var is_viewing_best = false
@@ -59,6 +66,18 @@ pub fn start_afresh(choice: Puzzle, seen: Tile) {
   @saved.change(it => it.start_afresh(choice, seen))
 }
 
-pub fn choose(choice: Puzzle) { @chosen.set(choice.start) }
+// A tile that was sent from another start is forgotten.
+pub fn choose(choice: Puzzle) {
+  @sent_code.change(it => if link.tile_in(it, choice) is none { it = "" })
+  @chosen.set(choice.start)
+}
+
+// Opens a link, or fails with the reason for refusing it.
+pub fn receive(code: Str) {
+  choice = link.puzzle_in(code, @words)
+  choose(choice)
+  if link.tile_in(code, choice) is not none { @sent_code.set(code) }
+  stop_viewing()
+}
 
 pub fn choose_next() { choose(@shelf[@progress.next_position(@puzzle, @shelf)]) }

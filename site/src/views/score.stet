@@ -14,6 +14,13 @@ pub view Score() {
     } else if studio.other_best is not none {
       <button class="best" on.click={view_best()}>"View best tile"</button>
     }
+    if studio.sent_word_count is some(word_count) { <Sent word_count={word_count}/> }
+  </div>
+}
+
+view Sent(word_count: Int) {
+  <div id="sent">
+    <p>"{word_count} words were sent to you."</p>
   </div>
 }
 

@@ -1,5 +1,5 @@
-import test_tabs { BrowserTab, TabStorageArea, becomes_true, css, open_tab, wait }
-import ../player { advice, cut_all, open_game, open_silent_game, press_all, reading, watch }
+import test_tabs { BrowserTab, becomes_true, css, open_tab, wait }
+import ../player { advice, all_saved, cut_all, open_game, open_silent_game, press_all, reading, watch }
 
 with test_tabs
 
@@ -26,12 +26,6 @@ fn open_saved(progress: Str) -> BrowserTab {
 }
 
 fn words(tab: BrowserTab) -> Text { tab.texts(css("#readings .word")).join(" ") }
-
-fn all_saved(tab: BrowserTab) -> List<(Text, Text?)> {
-  [TabStorageArea.local, :unsent].flat_map(
-    area => tab.stored_keys(area).map(key => (key, tab.stored(area, key)))
-  )
-}
 
 test "a best tile can be replayed, held and saved after a fresh start, and then POX comes back" {
   set_time_limit(120s)
