@@ -2,8 +2,10 @@
 import ./bench
 import ./studio
 
-pub live sentence = if studio.is_viewing_best {
+pub live sentence = if studio.viewing == :best {
   "This is your best tile from {studio.shown.history[0].word()}. It can't be changed."
+} else if studio.viewing == :sent {
+  "This tile was sent to you. It isn't one of yours, and can't be changed."
 } else if bench.is_workable {
   guidance()
 } else {

@@ -18,9 +18,9 @@ import ./views/workbench { Workbench }
 claim before studio.start_afresh(_, seen) { seen.is_finished() or dialog.confirm returned true }
 claim never uses Progress.start_afresh except [studio.start_afresh]
 
-// Nothing is cut or scrapped while a best tile is being viewed.
-claim before studio.cut(_) { not studio.is_viewing_best }
-claim before studio.start_afresh(_, _) { not studio.is_viewing_best }
+// Nothing is cut or scrapped while a best tile or a sent one is being viewed.
+claim before studio.cut(_) { studio.viewing is none }
+claim before studio.start_afresh(_, _) { studio.viewing is none }
 claim never uses Progress.cut except [studio.cut]
 
 view Page() {

@@ -13,7 +13,7 @@ import ./tracing { Trail }
 var draft = Draft(studio.tile)
 
 tested claim @draft.tile.history == studio.tile.history
-tested claim if studio.is_viewing_best { @sketch.pencil == Face {} }
+tested claim if studio.viewing is not none { @sketch.pencil == Face {} }
 
 // The pencil marks that the last hint left.
 var hinted: Face? = none
@@ -25,7 +25,7 @@ pub live slip = @draft.slip()
 pub live ready_word = @draft.ready_word()
 pub live is_showing_hint = @hinted == @sketch.pencil
 pub live face = studio.tile.face()
-pub live is_workable = not studio.is_viewing_best and not studio.tile.is_finished()
+pub live is_workable = studio.viewing is none and not studio.tile.is_finished()
 pub live verdict = @sketch.verdict(studio.tile)
 
 // The scratches that are in the misfit's way.
@@ -39,7 +39,7 @@ fn scratches_outside(letter: Letter) -> Face {
 
 // A sketch belongs to one word of one tile. That can change in another tab, as well as in this one.
 task clear_old_sketch {
-  restart on studio.tile.history, studio.is_viewing_best
+  restart on studio.tile.history, studio.viewing
 
   rub_out()
 }
@@ -77,7 +77,7 @@ pub fn hint() {
 }
 
 pub fn cut() {
-  if studio.is_viewing_best { return }
+  if studio.viewing is not none { return }
   if studio.cut(@ready_word else return) { playback.show_cut() }
 }
 
@@ -87,7 +87,7 @@ pub action start_afresh() {
   // Another tab may change either of these while the question is open.
   puzzle = copy studio.puzzle
   seen = copy studio.tile
-  if not await may_scrap(seen) or studio.is_viewing_best { return }
+  if not await may_scrap(seen) or studio.viewing is not none { return }
   studio.start_afresh(puzzle, seen)
   Window.focus("tile")
 }

@@ -1,6 +1,7 @@
-import test_tabs { BrowserTab, css, open_tab }
+import test_tabs { BrowserTab, css, open_tab, wait }
 import ./player {
-  all_saved, count, link_to, open_silent_game, own_tiles, pick_start, press_all, reading,
+  advice, all_saved, share, surface_at, watch, count, link_to, open_silent_game, own_tiles,
+  pick_start, press_all, reading,
 }
 
 with test_tabs
@@ -8,6 +9,65 @@ with test_tabs
 const beats = ".CAT. .CATS .EATS FEATS PEATS BEATS"
 
 fn sent(tab: BrowserTab) -> Text { tab.texts(css("#sent p")).join("") }
+
+test "a friend sees the words that were sent only after finishing a tile, and they never count" {
+  set_time_limit(180s)
+  sender = open_silent_game()
+  sender.store(
+    :unsent,
+    "progress",
+    `{"working":{".CAT.":[".CATS",".EATS","FEATS","PEATS","BEATS"]}}`,
+  )
+  sender.click("·CAT· 6 of 6")
+  address = share(sender)
+  sender.close()
+
+  tab = open_tab(address, browser: "friend")
+  tab.set_frame_rate(5)
+  tab.click("Turn sound off")
+  expect reading(tab) == "CAT" and count(tab) == "1 of 6 words" and own_tiles(tab) == []
+  expect sent(tab) == "6 words were sent to you. Finish your own tile to see them."
+  expect not tab.is_visible("View sent tile")
+  for word in ["CATS", "EATS", "BEATS"] {
+    expect not (tab.screen() + address).upper_ascii().contains(word)
+  }
+
+  press_all(tab, "b a t h enter")
+  expect tab.is_visible("View sent tile")
+  tab.reload()
+  tab.set_frame_rate(5)
+  before = all_saved(tab)
+  tab.click("View sent tile")
+  expect watch(tab) == "CAT CATS EATS FEATS PEATS BEATS"
+  expect tab.is_visible("Sent to you") and not tab.is_visible("Your best tile")
+  expect advice(tab).starts_with("This tile was sent to you.") and count(tab) == "6 of 6 words"
+  expect surface_at(tab, player.eye_of_bird) == :clay
+  expect own_tiles(tab) == ["·CAT· 2 of 6"]
+  expect surface_at(tab, player.eye_of_bird, canvas: "#own-shelf canvas") == :slip
+  expect share(tab) == address
+
+  tab.click("Back to the tile in play")
+  expect reading(tab) == "BATH" and all_saved(tab) == before
+}
+
+test "an unfinished sent tile is unfired and can't be worked, and a new link ends the viewing" {
+  set_time_limit(120s)
+  tab = open_silent_game()
+  progress = `{"working":{".FOX.":[".FOXY"]},"best":{".FOX.":["EPOXY"]}}`
+  tab.store(:unsent, "progress", progress)
+  tab.visit(link_to(".FOX. .POX."))
+  tab.set_frame_rate(5)
+  tab.click("View best tile")
+  tab.click("View sent tile")
+  press_all(tab, "b o x y enter")
+  wait(5s)
+  expect tab.texts(css("#readings li")) == ["FOX", "POX"] and tab.is_disabled("Start a fresh tile")
+  expect surface_at(tab, player.blade_of_leaf) == :slip and tab.count(css(".rack")) == 0
+  expect share(tab) == link_to(".FOX.") and tab.stored(:unsent, "progress") == progress
+
+  _ = open_tab(link_to(".FOX. .BOX. .BOXY"))
+  expect reading(tab) == "FOXY" and tab.is_visible("View sent tile") and tab.is_disabled("Rub out")
+}
 
 test "a link leaves my tile as it was, and is forgotten once I choose another start" {
   set_time_limit(120s)

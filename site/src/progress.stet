@@ -40,6 +40,13 @@ pub fn Progress.other_best(self, puzzle: Puzzle) -> Tile? {
   if best.history == @tile(puzzle).history { none } else { best }
 }
 
+// A sent tile stays hidden until the player has a best tile from its start.
+pub fn Progress.revealed(self, puzzle: Puzzle, take sent: Tile?) -> Tile? {
+  claim if @best_tile(puzzle) is none { result is none } else { identical(result, sent) }
+
+  if @best_tile(puzzle) is none { none } else { sent }
+}
+
 // What a link to the tile holds. That's its whole chain if it's finished or the best, and else just
 // its start.
 pub fn Progress.chain_to_share(self, puzzle: Puzzle, tile: Tile) -> List<Face> {

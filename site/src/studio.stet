@@ -28,32 +28,50 @@ pub live outlook = @tile.outlook()
 pub live own_starts = @progress.own_starts()
 pub live other_best = @progress.other_best(@puzzle)
 
+// The page is given the sent tile's words only once they may be shown.
 live sent = link.tile_in(@sent_code.value, @puzzle)
 pub live sent_word_count = @sent?.history.size
+pub live revealed = @progress.revealed(@puzzle, @sent)
+
+// The tiles that can be looked at, but not changed.
+pub type Exhibit = best | sent
 
 // Each tab has its own, and it isn't saved.
-pub var is_viewing_best = false
+pub var viewing: Exhibit? = none
+
+live viewed = match @viewing {
+  some(:best) => @other_best
+  some(:sent) => @revealed
+  none => none
+}
 
 // `tile` is always the one in play, and this is the one on the bench.
-pub live shown = if @is_viewing_best and @other_best is some(best) { best } else { @tile }
+pub live shown = @viewed else @tile
 
-// The viewing ends when any tab chooses another tile, or makes the one in play the best.
+// The viewing ends when any tab chooses another tile, or is sent one.
 task end_old_viewing {
-  restart on @puzzle.start, @other_best is none
+  restart on @puzzle.start, @sent_code.value
 
   stop_viewing()
 }
 
-pub fn view_best() {
+// It also ends when another tab makes the tile in play the best.
+task end_empty_viewing {
+  run while @viewing is not none and @viewed is none
+
+  stop_viewing()
+}
+
+pub fn start_viewing(exhibit: Exhibit) {
   claim never uses Storage
 
-  @is_viewing_best = true
+  @viewing = exhibit
 }
 
 pub fn stop_viewing() {
   claim never uses Storage
 
-  @is_viewing_best = false
+  @viewing = none
 }
 
 // Returns false if the cut is refused.

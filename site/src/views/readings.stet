@@ -11,6 +11,9 @@ pub view Readings() {
   live target = studio.puzzle.target()
   live reachable = if bench.is_workable { studio.outlook.reachable } else { @history.size }
 
+  // Nothing is known to be out of reach of a sent tile that a word can still follow.
+  live is_left_open = studio.viewing == :sent and not studio.shown.is_finished()
+
   <aside aria-label="Readings">
     <ol id="readings">
       for i in 0..@history.size {
@@ -31,13 +34,13 @@ pub view Readings() {
       for _ in @history.size..@reachable {
         <li class="open"><span class="sr-only">"still to find"</span></li>
       }
-      if @reachable < @target {
+      if @reachable < @target and not @is_left_open {
         <li class="lost">
           "{(@target - @reachable).with_noun("word is", "words are")} out of reach"
         </li>
       }
     </ol>
-    <button disabled={@history.size == 1 or studio.is_viewing_best} on.click={bench.start_afresh()}>
+    <button disabled={@history.size == 1 or studio.viewing is not none} on.click={bench.start_afresh()}>
       <Icon name={icons.square_plus}/>"Start a fresh tile"
     </button>
     if not bench.is_workable and @history.size < @target { <Solution key={studio.puzzle.start}/> }

@@ -21,7 +21,7 @@ p {
   color: var(--faded);
 }
 
-.best {
+.exhibit {
   display: grid;
   place-content: center;
   min-height: 2.75rem;
@@ -29,13 +29,27 @@ p {
   text-align: center;
 }
 
-button.best {
+button.exhibit {
   border: 1px solid;
 }
 
-strong.best {
+strong.exhibit {
   font: 1.1rem var(--font-heading);
   border-block: 1px solid;
+}
+
+/* What was sent is blue, so that it's never taken for the player's own. */
+#sent {
+  --ember: #9cc4f0;
+  display: grid;
+  gap: 0.4rem;
+  padding: 0.4rem 0.7rem;
+  border-radius: 7px;
+  background: rgb(90 150 220 / 0.16);
+}
+
+#sent p {
+  color: var(--ember);
 }
 
 /* Above the tile it has to be low, so that the rack stays in view. */
@@ -46,8 +60,20 @@ strong.best {
     margin-block-end: 0.25rem;
   }
 
-  .best {
+  .exhibit {
     grid-area: 1 / 2 / 3;
+  }
+
+  #sent {
+    grid-column: 1 / 3;
+    grid-template-columns: 1fr auto;
+    align-items: center;
+    margin-block-start: 0.25rem;
+    padding-block: 0.2rem;
+  }
+
+  #sent .exhibit {
+    grid-area: auto;
   }
 
   h2 strong {

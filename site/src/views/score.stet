@@ -1,6 +1,6 @@
 // How many words the tile has been, and its target. It stays by the tile on any screen.
 import ../playback
-import ../studio
+import ../studio { Exhibit }
 
 pub view Score() {
   live history = studio.shown.history
@@ -9,10 +9,10 @@ pub view Score() {
   <div id="score">
     <h2><strong>{@history.size}</strong>" of {@target} words"</h2>
     <p>"The longest chain from {@history[0].word()} has {@target}."</p>
-    if studio.is_viewing_best {
-      <strong class="best">"Your best tile"</strong>
+    if studio.viewing == :best {
+      <strong class="exhibit">"Your best tile"</strong>
     } else if studio.other_best is not none {
-      <button class="best" on.click={view_best()}>"View best tile"</button>
+      <button class="exhibit" on.click={bring_out(:best)}>"View best tile"</button>
     }
     if studio.sent_word_count is some(word_count) { <Sent word_count={word_count}/> }
   </div>
@@ -20,12 +20,20 @@ pub view Score() {
 
 view Sent(word_count: Int) {
   <div id="sent">
-    <p>"{word_count} words were sent to you."</p>
+    <p>
+      "{word_count} words were sent to you."
+      if studio.revealed is none { " Finish your own tile to see them." }
+    </p>
+    if studio.viewing == :sent {
+      <strong class="exhibit">"Sent to you"</strong>
+    } else if studio.revealed is not none {
+      <button class="exhibit" on.click={bring_out(:sent)}>"View sent tile"</button>
+    }
   </div>
 }
 
-fn view_best() {
-  studio.view_best()
+fn bring_out(exhibit: Exhibit) {
+  studio.start_viewing(exhibit)
   playback.replay()
   Window.focus("tile")
 }

@@ -1,5 +1,7 @@
 import test_tabs { BrowserTab, becomes_true, css, open_tab, wait }
-import ../player { advice, all_saved, cut_all, open_game, open_silent_game, press_all, reading, watch }
+import ../player {
+  advice, all_saved, cut_all, open_game, open_silent_game, press_all, reading, watch,
+}
 
 with test_tabs
 

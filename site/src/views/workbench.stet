@@ -85,7 +85,7 @@ view FinishedButtons() {
     <button class="ghost" on.click={await postcard.download(Scene.of(studio.puzzle, studio.shown))}>
       <Icon name={icons.download}/>"Save picture"
     </button>
-    if studio.is_viewing_best {
+    if studio.viewing is not none {
       <button class="primary" on.click={studio.stop_viewing()}>"Back to the tile in play"</button>
     } else if studio.tile.history.size < studio.puzzle.target() {
       <button class="ghost" on.click={studio.choose_next()}>"Next tile"</button>
