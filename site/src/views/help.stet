@@ -26,6 +26,23 @@ pub view Help(on.close) {
         "longest chain earns the birds."
       </li>
     </ol>
+    <h3>"More tiles"</h3>
+    <p>
+      <strong>"New tile "</strong>
+      "starts from any listed word, in any place where another word can follow it. Each place is a "
+      "different start, with its own target. One that isn't on the shelf joins “Your tiles” at its "
+      "first cut."
+    </p>
+    <p>
+      <strong>"Today's tile "</strong>
+      "is the same for everyone on the same date, and changes at your midnight."
+    </p>
+    <p>
+      <strong>"Share "</strong>
+      "copies a link to your start. If the tile is finished, or is your best, the link sends its "
+      "words too. Your friend can see them after finishing a tile from that start, and until "
+      "choosing another. A link never changes anyone's own tiles."
+    </p>
     <h3>"What each letter can become"</h3>
     <ul id="changes">
       for letter in Letter.all { <Changes letter={letter}/> }
