@@ -16,6 +16,14 @@ task open_link {
   router.replace("/")
   @refusal = none
   studio.receive(code) catch why { @refusal = why }
+  scroll_to_top()
+}
+
+// The router puts the scroll back as it draws a new address, so this waits for the next frame.
+action scroll_to_top() {
+  restart if running
+
+  _ = await Window.next_frame()
   Window.scroll_to("top")
 }
 

@@ -130,3 +130,15 @@ test "tabs share a link's start and its sent tile, and any of them can forget it
   second.click("FOX 1 of 4")
   expect reading(first) == "FOX" and sent(first) == "" and sent(second) == ""
 }
+
+test "a link that's opened from far down the page brings its answer into view, on a phone too" {
+  (address, answer) = each(("/#nonsense", "#refusal"), (link_to(beats), "#sent"))
+  tab = open_tab("/")
+  tab.resize(360, 740)
+  tab.focus("IF 1 of 11")
+  expect tab.bounding_box(css("#tile")).y < 0.0
+  tab.visit(address)
+  wait(1s)
+  expect 0.0 <= tab.bounding_box(css(answer)).y < 200.0
+  expect not tab.overflows_horizontally(css("html"))
+}
