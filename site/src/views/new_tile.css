@@ -1,8 +1,11 @@
 form {
   display: grid;
   grid-template-columns: minmax(0, 1fr) auto;
-  align-items: end;
   gap: 0.5rem;
+}
+
+form button {
+  align-self: end;
 }
 
 input,
