@@ -1,5 +1,5 @@
 // Finds the longest chain of words that a tile allows.
-import ./face { Face }
+import ./face { Face, followers_show_in_numbers }
 
 // A chain is some of the allowed faces, each of which follows the one before.
 pub spec fn is_chain(chain: [Face], allowed: [Face]) -> Bool {
@@ -112,8 +112,24 @@ fn bare_among(faces: [Face]) -> List<Face> {
   }
 
   var bare = List<Face>(), samples = List<u32>()
-  for (_, face) in faces.map(it => (it.weight(), it)).sorted_by(it => it.0) {
+  weighed = faces.map(face => (face.weight(), face)).sorted_by(it => it.0)
+  prove every it in weighed { faces.has(it.1) and it.0 == it.1.weight() }
+  prove every face in faces { weighed.has((face.weight(), face)) }
+  for at, (_, face) in weighed {
+    invariant samples == bare.map(it => it.sample())
+    invariant every it in bare {
+      faces.has(it) and every other in faces { not it.builds_on(other) }
+    }
+
+    invariant every i in 0..at {
+      bare.has(weighed[i].1) or any it in bare { weighed[i].1.builds_on(it) }
+    }
+
     if not follows_any(face, bare, samples) {
+      prove every other in faces { not face.builds_on(other) } by {
+        if face.builds_on(other) { followers_show_in_numbers(face, other) }
+      }
+
       bare.push(face)
       samples.push(face.sample())
     }
@@ -127,6 +143,12 @@ fn follows_any(face: Face, others: [Face], samples: [u32]) -> Bool {
   claim result == any other in others { face.builds_on(other) }
 
   lacking = ~face.sample()
+  prove every other in others {
+    if face.builds_on(other) { (other.sample() & lacking) == 0 }
+  } by {
+    if face.builds_on(other) { followers_show_in_numbers(face, other) }
+  }
+
   for i, sample in samples {
     if (sample & lacking) == 0 and face.follows(others[i]) { return true }
   }

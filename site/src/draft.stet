@@ -20,6 +20,12 @@ spec fn Run.spells(self, face: Face, first: Int) -> Bool {
   }
 }
 
+// The face has the run's letters, from the space `first` on, and may have others too.
+spec fn Run.stands_in(self, face: Face, first: Int) -> Bool {
+  first + @letters.size <= space_count
+    and every i in 0..@letters.size { face.glyphs[first + i] == @letters[i].glyph() }
+}
+
 spec fn Run.can_follow_at(self, first: Int, tile: Tile) -> Bool {
   any word: Face { @spells(word, first) and tile.may_become(word) }
 }
@@ -89,6 +95,8 @@ fn Run.written_from(self, first: Space, cut: Face) -> (Sketch, Letter?) {
     result.0.over(cut) == word and result.1 is none
   }
 
+  claim if first == @start and @fits(cut) { @stands_in(result.0.over(cut), first) }
+
   var sketch = Sketch { cursor: first }
   var misfit: Letter? = none
   for at, letter in @letters {
@@ -99,6 +107,12 @@ fn Run.written_from(self, first: Space, cut: Face) -> (Sketch, Letter?) {
           cut.glyphs[space].plus(sketch.pencil.glyphs[space])
             == if space < first + at { word.glyphs[space] } else { cut.glyphs[space] }
         }
+    }
+
+    invariant if first == @start and @fits(cut) {
+      sketch.cursor == min(first + at, space_count - 1) and every i in 0..at {
+        cut.glyphs[first + i].plus(sketch.pencil.glyphs[first + i]) == @letters[i].glyph()
+      }
     }
 
     misfit = if sketch.write(letter, cut) { none } else { letter }
@@ -127,6 +141,12 @@ pub type Draft {
       }
     }
   }
+  // Otherwise, if its letters all fit, they stand where it began.
+  claim if @run is some(run)
+      and run.fits(@tile.latest())
+      and every first in 0..space_count { not run.can_follow_at(first, @tile) } {
+        run.stands_in(@sketch.over(@tile.latest()), run.start)
+      }
 
 pub fn Draft.new(take tile: Tile) -> Draft {
   claim result.run is none and result.sketch.pencil == Face {}
@@ -160,6 +180,11 @@ pub fn Draft.ready_word(self) -> Face? {
     result == shown
   } else {
     result is none
+  }
+
+  // No letter of a run is ever dropped from the word that's cut, or written over.
+  claim if result is some(word) and @run is some(run) {
+    any first in 0..space_count { run.stands_in(word, first) }
   }
 
   word = @sketch.over(@tile.face())

@@ -121,6 +121,15 @@ pub fn Face.weight(self) -> Int { @glyphs.sum(glyph => Int(glyph.bits)) }
 // The strokes of two spaces, as one number. It's far quicker to compare than a whole face.
 pub fn Face.sample(self) -> u32 { (u32(@glyphs[1].bits) << 16) | @glyphs[3].bits }
 
+pub proof fn followers_show_in_numbers(later: Face, earlier: Face) {
+  require later.builds_on(earlier)
+  claim earlier.weight() < later.weight()
+  claim (earlier.sample() & ~later.sample()) == 0
+
+  prove every space in 0..space_count { later.glyphs[space].contains(earlier.glyphs[space]) }
+  prove every space in 0..space_count { earlier.glyphs[space].bits <= later.glyphs[space].bits }
+}
+
 // A hand goes from left to right, and cuts each space's strokes in the order that they're listed.
 pub spec fn is_in_cutting_order(scratches: [Scratch]) -> Bool {
   every later in 0..scratches.size {

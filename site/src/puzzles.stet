@@ -1,5 +1,5 @@
 // The starting words, and their targets.
-import ./face { Face }
+import ./face { Face, pattern_reads_back }
 import ./lexicon { Lexicon }
 import ./tile { Tile }
 
@@ -72,6 +72,15 @@ pub fn Puzzle.target(self) -> Int {
 // Whether a tile began as this puzzle's fresh one.
 pub spec fn Puzzle.began(self, tile: Tile) -> Bool {
   identical(tile.lexicon, @fresh.lexicon) and tile.history[0] == @fresh.history[0]
+}
+
+// However they were reached, two puzzles share their saved tiles just when they have the same word
+// in the same place.
+pub proof fn a_start_has_one_name(a: Puzzle, b: Puzzle) {
+  claim (a.start == b.start) == (a.fresh.history[0] == b.fresh.history[0])
+
+  pattern_reads_back(a.fresh.history[0])
+  pattern_reads_back(b.fresh.history[0])
 }
 
 // The numbers that a player sees never contradict each other.

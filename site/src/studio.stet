@@ -92,6 +92,10 @@ pub fn choose(choice: Puzzle) {
 
 // Opens a link, or fails with the reason for refusing it.
 pub fn receive(code: Str) {
+  // No link cuts or scraps a tile.
+  claim never uses Progress.cut
+  claim never uses Progress.start_afresh
+
   choice = link.puzzle_in(code, @words)
   choose(choice)
   if link.tile_in(code, choice) is not none { @sent_code.set(code) }

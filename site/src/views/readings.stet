@@ -40,7 +40,10 @@ pub view Readings() {
         </li>
       }
     </ol>
-    <button disabled={@history.size == 1 or studio.viewing is not none} on.click={bench.start_afresh()}>
+    <button
+      disabled={@history.size == 1 or studio.viewing is not none}
+      on.click={bench.start_afresh()}
+    >
       <Icon name={icons.square_plus}/>"Start a fresh tile"
     </button>
     if not bench.is_workable and @history.size < @target { <Solution key={studio.puzzle.start}/> }

@@ -12,7 +12,7 @@ pub view RefusedLink(refusal: Refusal) {
 }
 
 table fault(refusal: Refusal) -> Str {
-  :unreadable => "can't be read"
-  :bad_start => "has a start that can't be played"
+  :unreadable   => "can't be read"
+  :bad_start    => "has a start that can't be played"
   :broken_chain => "has a chain that breaks the rules"
 }

@@ -99,7 +99,11 @@ view FinishedButtons() {
 view CuttingButtons() {
   <div class="buttons">
     <button class="ghost" on.click={bench.hint()}><Icon name={icons.lightbulb}/>"Hint"</button>
-    <button class="ghost" disabled={bench.verdict == :blank and bench.typed == ""} on.click={bench.rub_out()}>
+    <button
+      class="ghost"
+      disabled={bench.verdict == :blank and bench.typed == ""}
+      on.click={bench.rub_out()}
+    >
       <Icon name={icons.eraser}/>"Rub out"
     </button>
     <button class="primary" disabled={bench.ready_word is none} on.click={bench.cut()}>
