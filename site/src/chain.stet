@@ -82,7 +82,6 @@ fn longest_chains(allowed: [Face], rare: Set<Face>) -> List<List<Face>> {
   }
 
   prove every rest in rests { is_chain(rest, allowed) }
-  prove if rests[0].size > 0 { later.has(rests[0][0]) } else { leads_to(allowed[0], rests[0]) }
   prove any first in allowed { leads_to(first, rests[0]) }
 
   var chains = List<List<Face>>()
@@ -116,7 +115,6 @@ fn bare_among(faces: [Face]) -> List<Face> {
   prove every it in weighed { faces.has(it.1) and it.0 == it.1.weight() }
   prove every face in faces { weighed.has((face.weight(), face)) }
   for at, (_, face) in weighed {
-    invariant samples == bare.map(it => it.sample())
     invariant every it in bare {
       faces.has(it) and every other in faces { not it.builds_on(other) }
     }

@@ -21,8 +21,6 @@ pub proof fn no_start_comes_twice_in_a_year(earlier: Date, later: Date) {
 proof fn near_days_differ(starts: [Text], earlier: Int, later: Int) {
   require all_differ(starts) and 0 < later - earlier < starts.size
   claim starts[earlier.floor_mod(starts.size)] != starts[later.floor_mod(starts.size)]
-
-  prove earlier.floor_mod(starts.size) != later.floor_mod(starts.size)
 }
 
 // The build tries every pair.

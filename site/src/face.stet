@@ -127,7 +127,6 @@ pub proof fn followers_show_in_numbers(later: Face, earlier: Face) {
   claim (earlier.sample() & ~later.sample()) == 0
 
   prove every space in 0..space_count { later.glyphs[space].contains(earlier.glyphs[space]) }
-  prove every space in 0..space_count { earlier.glyphs[space].bits <= later.glyphs[space].bits }
 }
 
 // A hand goes from left to right, and cuts each space's strokes in the order that they're listed.
