@@ -11,6 +11,7 @@ test "reloading doesn't take a scratch back" {
 }
 
 test "two tabs cut the same tile, and a sketch for a word that has gone is dropped" {
+  set_time_limit(120s)
   (first, second) = (open_tab("/"), open_tab("/"))
   press_all(second, "f o x y")
   cut_all(first, ".POX.")

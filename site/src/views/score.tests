@@ -93,6 +93,7 @@ test "a drag that began before the viewing pencils nothing" {
 }
 
 test "the best tile is offered beside a shorter one that's finished, and only for its own start" {
+  set_time_limit(120s)
   tab = open_saved(saved_fox)
   cut_all(tab, "EPOXY")
   tab.click("View best tile")

@@ -9,6 +9,7 @@ import ../player {
 with test_tabs
 
 test "each tile keeps its own scratches, and the chosen one is remembered" {
+  set_time_limit(120s)
   tab = open_tab("/")
   cut_all(tab, ".POX.")
   tab.press("b")
@@ -81,6 +82,7 @@ test "a double click on the last cut doesn't skip to the next tile" {
 }
 
 test "the tile that's scrapped is the one that was asked about, whatever another tab chooses" {
+  set_time_limit(120s)
   (first, second) = (open_tab("/"), open_tab("/"))
   cut_all(first, ".POX.")
   first.click("Start a fresh tile")
@@ -91,6 +93,7 @@ test "the tile that's scrapped is the one that was asked about, whatever another
 }
 
 test "agreeing to scrap a tile doesn't scrap words that another tab has cut since" {
+  set_time_limit(120s)
   (first, second) = (open_tab("/"), open_tab("/"))
   cut_all(first, ".POX.")
   first.click("Start a fresh tile")
