@@ -231,6 +231,26 @@ pub fn Progress.start_afresh(edit self, puzzle: Puzzle, seen: Tile) {
   }
 }
 
+// Puts `opening` in play in place of `seen`, unless another tab has changed that one since.
+pub fn Progress.try_again_from(edit self, puzzle: Puzzle, seen: Tile, opening: Tile) {
+  spec was = (old self).tile(puzzle)
+  claim if was.history != seen.history {
+    identical(self, old self)
+  } else if puzzle.began(opening) {
+    identical(@tile(puzzle), opening)
+      and @working.get(puzzle.start) is some(saved)
+      and spell(saved, opening.history)
+  }
+
+  // No word is thrown away unseen, no best tile is touched, and "Your tiles" keeps its order.
+  claim every face in was.history { seen.history.has(face) or @tile(puzzle).history.has(face) }
+  claim identical(@best, old @best)
+  claim @differs_only_in(old self, puzzle)
+  claim (old @working).keys().is_prefix_of(@working.keys())
+
+  if @tile(puzzle).history == seen.history { @working[puzzle.start] = patterns_of(opening) }
+}
+
 // The patterns are those of a history's words, after its first.
 spec fn spell(patterns: [Text], history: [Face]) -> Bool {
   history.size == patterns.size + 1

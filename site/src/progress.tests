@@ -63,7 +63,8 @@ table Word | pattern: Str | followers: Str {
   boxy     | ".BOXY"      | ""
 }
 
-type Move = cut(Word) | start_afresh
+type WordCount = Int where 1 <= it <= 4
+type Move = cut(Word) | start_afresh | try_again(WordCount) | try_again_from_best(WordCount)
 type Place = Int where 0 <= it < 2
 
 fn faces_for(words: [Word]) -> List<Face> { words.map(word => face_of(word.pattern)) }
@@ -87,6 +88,21 @@ test "two tiles agree with plain lists of words, through saving and loading" (
       :start_afresh => {
         progress.start_afresh(shelf[place], progress.tile(shelf[place]))
         words.truncate(1)
+      }
+      :try_again(count) => {
+        tile = progress.tile(shelf[place])
+        if tile.opening(count) is some(opening) {
+          progress.try_again_from(shelf[place], tile, opening)
+        }
+
+        if 1 < count < words.size { words.truncate(count) }
+      }
+      :try_again_from_best(count) => {
+        if progress.best_tile(shelf[place])?.opening(count) is some(opening) {
+          progress.try_again_from(shelf[place], progress.tile(shelf[place]), opening)
+        }
+
+        if 1 < count < best[place].size { words = copy best[place][..count] }
       }
     }
 
@@ -133,4 +149,34 @@ test "my shelf is in the order of first cuts, through later cuts, fresh starts a
   expect progress.cut(box, face_of(".BOXY")) and progress.cut(pox, face_of(".BOXY"))
   progress.start_afresh(pox, progress.tile(pox))
   expect json.decode<Progress>(json.encode(progress)).own_starts() == [".BOX.", ".POX."]
+}
+
+test "trying again from any word of a longest chain saves just what cutting by hand would" {
+  set_time_limit(120s)
+  shelf = puzzles.all()
+  var progress = Progress {}
+  for puzzle in shelf {
+    for face in puzzle.longest[1..] { expect progress.cut(puzzle, face) }
+  }
+
+  for puzzle in shelf {
+    finished = progress.tile(puzzle)
+    for word_count in 2..puzzle.target() {
+      var by_button = copy progress, by_hand = copy progress
+      opening = finished.opening(word_count) else panic("it's neither the first word nor the last")
+      by_button.try_again_from(puzzle, finished, opening)
+      by_hand.start_afresh(puzzle, finished)
+      for face in puzzle.longest[1..word_count] { expect by_hand.cut(puzzle, face) }
+      expect json.encode(by_button) == json.encode(by_hand)
+    }
+  }
+}
+
+test "trying again doesn't replace a tile that has changed since it was seen" {
+  var progress = Progress {}
+  play_afresh(edit progress, ".POX. .BOXY")
+  seen = progress.tile(fox())
+  play_afresh(edit progress, ".FOXY")
+  progress.try_again_from(fox(), seen, seen.opening(2) else panic("POX is in the middle"))
+  expect progress.tile(fox()).history == faces_of(".FOX. .FOXY")
 }

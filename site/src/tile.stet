@@ -69,6 +69,24 @@ pub fn Tile.is_finished(self) -> Bool {
   not @lexicon.faces.any(next => next.follows(face))
 }
 
+// A new tile that has this one's first words, to try again from. There's none at its first word,
+// which is a fresh tile, or at its last.
+pub fn Tile.opening(self, word_count: Int) -> Tile? {
+  claim (result is not none) == (1 < word_count < @history.size)
+  claim if result is some(tile) {
+    tile.history == @history[..word_count] and identical(tile.lexicon, @lexicon)
+  }
+
+  // It's never a dead end, and none of the scratches that the later words added is in its way.
+  claim if result is some(tile) {
+    not tile.is_finished() and every later in @history[word_count..] { tile.may_become(later) }
+  }
+
+  if word_count <= 1 or word_count >= @history.size { return none }
+  proof strokes_build_up(@history, @lexicon.faces)
+  Tile { lexicon: @lexicon, history: @history[..word_count] }
+}
+
 // The longest chain that the starting word allows. Its size is the tile's target.
 pub fn Tile.best_history(self) -> List<Face> {
   claim terminates
