@@ -18,9 +18,17 @@ import ./views/workbench { Workbench }
 claim before studio.start_afresh(_, seen) { seen.is_finished() or dialog.confirm returned true }
 claim never uses Progress.start_afresh except [studio.start_afresh]
 
+// Trying again from a word needs the same, unless the new tile has all of the old one's words.
+claim before studio.try_again_from(_, seen, opening) {
+  seen.is_finished() or seen.history.is_prefix_of(opening.history) or dialog.confirm returned true
+}
+
+claim never uses Progress.try_again_from except [studio.try_again_from]
+
 // Nothing is cut or scrapped while a best tile or a sent one is being viewed.
 claim before studio.cut(_) { studio.viewing is none }
 claim before studio.start_afresh(_, _) { studio.viewing is none }
+claim before studio.try_again_from(_, _, _) { studio.viewing is none }
 claim never uses Progress.cut except [studio.cut]
 
 view Page() {

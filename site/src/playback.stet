@@ -5,7 +5,7 @@ import ./studio
 import ./timeline { Frame, Needle }
 
 // A frame is kept with the history that it belongs to, so that it's never shown on another tile.
-data Showing { history: List<Face>, frame: Frame }
+data Showing { history: List<Face>, frame: Frame, is_held: Bool = false }
 
 type Reel = cutting | firing | replaying
 
@@ -17,6 +17,10 @@ pub live frame = if @showing is some(showing) and showing.history == studio.show
   Frame { word_count: studio.shown.history.size }
 }
 
+// Whether the player chose that frame, and a replay isn't merely passing it.
+pub live is_held =
+  @showing is some(showing) and showing.history == studio.shown.history and showing.is_held
+
 pub fn show_cut() {
   if studio.shown.is_finished() { play([:cutting, :firing, :replaying]) } else { play([:cutting]) }
 }
@@ -26,7 +30,7 @@ pub fn replay() { play([:replaying]) }
 // Shows the tile as it was when it had been this many words.
 pub fn hold(word_count: Int) {
   play.stop()
-  @showing = Showing { history: studio.shown.history, frame: Frame { word_count } }
+  @showing = Showing { history: studio.shown.history, frame: Frame { word_count }, is_held: true }
 }
 
 task stop_when_the_tile_changes {

@@ -70,6 +70,8 @@ pub fn all_saved(tab: BrowserTab) -> List<(Text, Text?)> {
 
 pub fn own_tiles(tab: BrowserTab) -> List<Text> { tab.texts(css("#own-shelf li")) }
 
+pub fn words(tab: BrowserTab) -> Text { tab.texts(css("#readings .word")).join(" ") }
+
 pub fn advice(tab: BrowserTab) -> Text { tab.texts(css("#advice")).join("") }
 
 pub fn reading(tab: BrowserTab) -> Text {

@@ -84,6 +84,10 @@ pub fn start_afresh(choice: Puzzle, seen: Tile) {
   @saved.change(it => it.start_afresh(choice, seen))
 }
 
+pub fn try_again_from(choice: Puzzle, seen: Tile, opening: Tile) {
+  @saved.change(it => it.try_again_from(choice, seen, opening))
+}
+
 // A tile that was sent from another start is forgotten.
 pub fn choose(choice: Puzzle) {
   @sent_code.change(it => if link.tile_in(it, choice) is none { it = "" })
@@ -95,6 +99,7 @@ pub fn receive(code: Str) {
   // No link cuts or scraps a tile.
   claim never uses Progress.cut
   claim never uses Progress.start_afresh
+  claim never uses Progress.try_again_from
 
   choice = link.puzzle_in(code, @words)
   choose(choice)

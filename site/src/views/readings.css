@@ -47,6 +47,24 @@ li:has([aria-current="true"]) {
   border-color: var(--ember);
 }
 
+/* It takes the held word's place in its row, so it's in view on any screen, and no row moves. */
+li .retry {
+  flex: 0 0 7rem;
+  justify-content: center;
+  min-height: 0;
+  margin-inline-end: -0.7rem;
+  padding: 0 0.3rem;
+  font-size: 0.8rem;
+  font-weight: 700;
+  line-height: 1.15;
+  white-space: normal;
+}
+
+li:has(.retry) .word {
+  width: 0;
+  overflow: hidden;
+}
+
 .open {
   border: 1px dashed rgb(255 236 210 / 0.25);
   background: none;

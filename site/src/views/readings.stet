@@ -26,6 +26,11 @@ pub view Readings() {
             >
               <Reading chain={@history} index={i}/>
             </button>
+            if bench.opening is some(opening) and opening.history.size == i + 1 {
+              <button class="primary retry" on.click={bench.try_again_from(opening)}>
+                "Try again from {opening.face().word()}"
+              </button>
+            }
           } else {
             <Reading chain={@history} index={i}/>
           }

@@ -1,6 +1,6 @@
 import test_tabs { BrowserTab, becomes_true, css, open_tab, wait }
 import ../player {
-  advice, all_saved, cut_all, open_game, open_silent_game, press_all, reading, watch,
+  advice, all_saved, cut_all, open_game, open_silent_game, press_all, reading, watch, words,
 }
 
 with test_tabs
@@ -26,8 +26,6 @@ fn open_saved(progress: Str) -> BrowserTab {
   tab.store(:unsent, "progress", progress)
   tab
 }
-
-fn words(tab: BrowserTab) -> Text { tab.texts(css("#readings .word")).join(" ") }
 
 test "a best tile can be replayed, held and saved after a fresh start, and then POX comes back" {
   set_time_limit(120s)
