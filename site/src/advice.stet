@@ -53,6 +53,8 @@ fn closing() -> Text {
   (made, target) = (studio.tile.history.size, studio.puzzle.target())
   outcome = if made == target {
     "You found a longest chain!"
+  } else if made >= 3 {
+    "You made {made} of {target}. You can pick a word to try again from."
   } else {
     "You made {made} of {target}."
   }

@@ -34,6 +34,7 @@ test "a tile that's tried again from ART is saved, and can go on to earn the bir
   set_time_limit(120s)
   tab = open_dart()
   expect count(tab) == "4 of 5 words"
+  expect advice(tab).ends_with("You can pick a word to try again from.")
   hold_and_try_again(tab, "ART")
   for _ in 0..2 {
     expect reading(tab) == "ART" and count(tab) == "3 of 5 words" and words(tab) == "AFT APT ART"
@@ -46,6 +47,17 @@ test "a tile that's tried again from ART is saved, and can go on to earn the bir
   cut_all(tab, ".CART HEART")
   expect surface_at(tab, player.eye_of_bird) == :clay
   expect tab.is_visible("1 of 18 tiles have their longest chain")
+}
+
+test "picking a word isn't suggested when there's none to pick, or no longer chain to find" {
+  set_time_limit(120s)
+  (patterns, sentence) = each(
+    ("EPOXY", "No word can follow EPOXY. You made 2 of 4."),
+    (".POX. .BOX. .BOXY", "No word can follow BOXY. You found a longest chain!"),
+  )
+  tab = open_silent_game()
+  cut_all(tab, patterns)
+  expect advice(tab) == sentence
 }
 
 test "the button is only for a word that's held, and isn't the first or the last" {

@@ -25,6 +25,12 @@ pub view Help(on.close) {
         "When no listed word can follow, the tile is fired. Each word earns two leaves, and a "
         "longest chain earns the birds."
       </li>
+      <li>
+        <strong>"Try again from a word. "</strong>
+        "On a finished tile of yours, or your best one, pick a word in its list, other than the first "
+        "or the last. The button that appears begins a new tile with the words up to that one "
+        "already cut. Your best tile is kept."
+      </li>
     </ol>
     <h3>"More tiles"</h3>
     <p>

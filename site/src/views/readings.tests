@@ -33,7 +33,8 @@ test "a cut that skips a word says what can still be reached" {
   expect tab.texts(css("#readings li")) == ["FOX", "BOX", "still to find", "1 word is out of reach"]
   expect advice(tab) == "There was a longer way, but this tile can still reach 3 words."
   cut_all(tab, ".BOXY")
-  expect advice(tab) == "No word can follow BOXY. You made 3 of 4."
+  expect advice(tab)
+    == "No word can follow BOXY. You made 3 of 4. You can pick a word to try again from."
 }
 
 test "the words that are out of reach are counted on one line" {
