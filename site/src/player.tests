@@ -1,6 +1,6 @@
 // What the page tests do and look at.
 import codec
-import test_tabs { BrowserTab, TabStorageArea, css, open_tab, wait }
+import test_tabs { BrowserTab, TabStorageArea, css, open_blank_tab, open_tab, wait }
 
 // With few frames, an animation is quick to test.
 pub fn open_game() -> BrowserTab {
@@ -12,6 +12,15 @@ pub fn open_game() -> BrowserTab {
 // Sound needs Chromium, so a test is quicker without it.
 pub fn open_silent_game() -> BrowserTab {
   tab = open_game()
+  tab.click("Turn sound off")
+  tab
+}
+
+pub fn open_in(zone: Str) -> BrowserTab {
+  tab = open_blank_tab(browser: zone)
+  tab.set_time_zone(zone)
+  tab.visit("/")
+  tab.set_frame_rate(5)
   tab.click("Turn sound off")
   tab
 }

@@ -1,11 +1,9 @@
 // The ways to a tile that isn't on a shelf, and to send one.
 import browser
 import icons { Icon }
-import locale
-import ../bench
-import ../daily
 import ../link
 import ../studio
+import ../today
 import ./new_tile { NewTile }
 import ./share { Share, Shared }
 
@@ -27,17 +25,11 @@ pub view Menu() {
     <button class="plain" on.click={@shows_new_tile = true}>
       <Icon name={icons.pen_line}/>"New tile"
     </button>
-    <button class="plain" on.click={open_today()}>
+    <button class="plain" on.click={today.open()}>
       <Icon name={icons.calendar}/>"Today's tile"
     </button>
     <button class="plain" on.click={share()}><Icon name={icons.share_2}/>"Share"</button>
   </div>
   if @shared is some(shared) { <Share shared={shared} on.close={@shared = none}/> }
   if @shows_new_tile { <NewTile on.close={@shows_new_tile = false}/> }
-}
-
-// The date is read at the press, so a tab that's been open overnight gets the new day's tile.
-fn open_today() {
-  today = locale.local_date(Clock.now()) else panic("a device knows its own time zone")
-  bench.go_to(daily.puzzle_on(today, studio.words))
 }

@@ -1,17 +1,8 @@
 import clock { FakeClock }
-import test_tabs { BrowserTab, css, open_blank_tab, wait }
-import ../player { count, cut_all, own_tiles, reading }
+import test_tabs { wait }
+import ../player { count, cut_all, open_in, own_tiles, reading }
 
 with test_tabs
-
-fn open_in(zone: Str) -> BrowserTab {
-  tab = open_blank_tab(browser: zone)
-  tab.set_time_zone(zone)
-  tab.visit("/")
-  tab.set_frame_rate(5)
-  tab.click("Turn sound off")
-  tab
-}
 
 // It's 00:30 on 1 March 2027 in Tokyo, and still February in UTC.
 const tokyo_morning = 1_803_828_600_000

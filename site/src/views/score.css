@@ -21,6 +21,10 @@ p {
   color: var(--faded);
 }
 
+#today {
+  color: var(--gold);
+}
+
 .exhibit {
   display: grid;
   place-content: center;
@@ -62,6 +66,15 @@ strong.exhibit {
 
   .exhibit {
     grid-area: 1 / 2 / 3;
+  }
+
+  #today {
+    line-height: 1.1;
+  }
+
+  #today ~ .exhibit {
+    grid-row-end: 4;
+    align-self: center;
   }
 
   #sent {

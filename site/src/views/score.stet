@@ -1,6 +1,7 @@
 // How many words the tile has been, and its target. It stays by the tile on any screen.
 import ../playback
 import ../studio { Exhibit }
+import ../today
 
 pub view Score() {
   live history = studio.shown.history
@@ -8,6 +9,7 @@ pub view Score() {
 
   <div id="score">
     <h2><strong>{@history.size}</strong>" of {@target} words"</h2>
+    if today.is_on_bench { <p id="today">"This is today's tile."</p> }
     <p>"The longest chain from {@history[0].word()} has {@target}."</p>
     if studio.viewing == :best {
       <strong class="exhibit">"Your best tile"</strong>
