@@ -30,3 +30,38 @@ All of it was on the built site in Chromium, and the rest was right.
 - Killing the browser 0 to 4 s after a cut, a frozen tab, and going Back to a tab after another had cut. With storage full or blocked, play goes on and the page says that it couldn't save.
 - Today's tile in six zones, in Thai, Persian and Arabic locales, and in an unknown zone. After a jump of the clock, the line by the count went in about a minute. After a change of zone it took up to two.
 - A 360x740 touch screen with a chain of 12 words, and with 200 and then all 6,200 starts saved.
+
+## 2027-01-08, second review, of a13deb0
+
+Two bugs, both after a failure of the browser, and none in ordinary play. The code hasn't changed since the review above, so its bug and its four points are still open.
+
+### Bug 1: after a crash, a cut made while the page is opening erases the cuts from before the crash
+
+- **Input.** With nothing saved, cut POX on FOX, and wait 7 s. Choose AFT, and cut APT, ART, CART and HEART, which earns the birds. Wait 10 s, and kill the browser. Open the page again, and while it's still loading, press B and then Enter, 0.15 s apart.
+- **Right answer.** The shelf says "1 of 18", and AFT has 5 of 5, whether or not BOX is cut. README.md says that neither a reload nor a crash undoes a cut, and that a cut never loses a best tile or changes a tile from another start.
+- **What it did.** BOX was cut, the shelf said "0 of 18", and AFT had 1 of 5. Its four cuts and its best tile were gone, with no message, and restarting the browser didn't bring them back. If the keys are pressed later, or not at all, AFT is whole.
+- **Who meets it.** Few will, since the keys have to begin before the tile shows. On a desktop, it happened with B pressed 0.15 and 0.25 s into the load, and not at 0.35 s or later. With the processor slowed six times, as on an old device, it happened in all six tries from 0.4 to 3.2 s. In ten tries where I waited for the page to be drawn, nothing was lost.
+
+### Bug 2: when the browser restarts its graphics, every tile goes blank and stays so
+
+- **Input.** Cut POX on FOX, and let the cutting end. Have Chromium restart its graphics process, by `Browser.crashGpuProcess` in the DevTools protocol. A browser does that by itself after a fault in a graphics driver, and keeps its pages open.
+- **Right answer.** The tile shows POX again, and the shelf shows its 18 tiles. The browser told the page that all 19 canvases could be drawn on again, and no owner would want an empty bench above "Add strokes to POX".
+- **What it did.** All 19 were still blank after 30 s, and after resizing the window and leaving the tab and coming back. Typing a letter or choosing a tile brought back the one on the bench, but the shelf stayed bare. A reload mends it, and nothing saved is lost.
+
+### For the owner to decide
+
+Both are small.
+
+1. **BLED isn't in the word list.** On ..LED, cut FLED and type B, and the page says so. README.md allows that the list lacks real words, but this is an everyday one. By a separate search, adding it changes no target on the shelf or in the calendar. Should it be added?
+2. **In a high-contrast theme, the rack hardly shows which letters fit.** With forced colors, all 26 keys look alike, apart from a blue stroke on those that would add one. Should they be marked another way?
+
+### What I tried
+
+All of it was on the released site in Chromium, and the rest was right.
+
+- Drawing each of the 26 letters with a mouse and with a finger: in single sweeps, slowly, and with an unsteady hand. Also a scribble of 1,500 moves, a letter held for 600 repeats, and quick taps on the rack.
+- Double clicks and double taps on nine buttons, and on a shelf tile that scrolls "Try again" or "Start a fresh tile" under the pointer. None scrapped a tile.
+- Playing by the keyboard alone, and tabbing through 90 of "Your tiles". With Shift held, Backspace and Enter do nothing, which loses nothing.
+- Opening a link with a dialog open, in a background tab, and after `index.html` or a query. Going Back while "Scrap this tile?" is open. Pasting what Share copied, on a secure address and an insecure one.
+- Opening a link straight after a crash, and two crashes in a row. Filling storage, cutting, freeing it and cutting again, which saved both cuts.
+- Following the hints from ..I.. to 12 words, and the picture that it saves. Screens from 320 to 1366 wide, and a phone on its side.
