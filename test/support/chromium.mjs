@@ -26,9 +26,11 @@ await once(server.listen(0, "127.0.0.1").unref(), "listening");
 const profiles = fs.mkdtempSync(path.join(os.tmpdir(), "one-more-scratch-"));
 process.on("exit", () => fs.rmSync(profiles, { recursive: true, maxRetries: 5 }));
 
-// A folder for all that a browser keeps.
-export function newProfile() {
-  return fs.mkdtempSync(path.join(profiles, "profile-"));
+// A folder for all that a browser keeps. It's empty, or else a copy of another.
+export function newProfile(original) {
+  const profile = fs.mkdtempSync(path.join(profiles, "profile-"));
+  if (original) fs.cpSync(original, profile, { recursive: true, verbatimSymlinks: true });
+  return profile;
 }
 
 // Starts a browser with a blank tab, takes the steps, and then kills it with no warning.
@@ -81,6 +83,16 @@ async function openTab(send) {
       for (const key of keys.split(" ")) {
         await tab.send("Input.dispatchKeyEvent", { type: "keyDown", key });
       }
+    },
+    async click(label) {
+      const find = (label) => {
+        const buttons = [...document.querySelectorAll("button:enabled")];
+        const button = buttons.find((it) => it.textContent === label);
+        button?.click();
+        return button !== undefined;
+      };
+
+      assert.ok(await tab.run(find, label), `No button says "${label}".`);
     },
     texts: (selector) =>
       tab.run((it) => [...document.querySelectorAll(it)].map((one) => one.textContent), selector),
