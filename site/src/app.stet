@@ -31,6 +31,21 @@ claim before studio.start_afresh(_, _) { studio.viewing is none }
 claim before studio.try_again_from(_, _, _) { studio.viewing is none }
 claim never uses Progress.cut except [studio.cut]
 
+// No tile is saved until whatever a crash took has come back. The page's only other saves are of
+// the chosen start, the sent tile and the sound, which are in another area.
+claim before studio.cut(_) { studio.is_restored }
+claim before studio.start_afresh(_, _) { studio.is_restored }
+claim before studio.try_again_from(_, _, _) { studio.is_restored }
+
+claim never uses Storage.set except [
+  studio.cut,
+  studio.start_afresh,
+  studio.try_again_from,
+  studio.choose,
+  studio.receive,
+  sound.toggle,
+]
+
 view Page() {
   var shows_help = false
 

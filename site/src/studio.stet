@@ -18,6 +18,16 @@ live chosen = storage.slot<Text>("chosen", "")
 // The code of the link that sent a tile. It's checked again whenever it's read.
 live sent_code = storage.slot<Text>("sent", "")
 
+// What a crash took is put back a moment after the page opens, unless a save has come first.
+pub var is_restored = false
+
+// Storage doesn't say when that's over, but it takes a tab's calls for files in turn, after its
+// own. So any answer will do, even a refusal. test/slow_disk.mjs checks that this is still so.
+task wait_for_restoring {
+  _ = await Storage.get_file("progress")
+  @is_restored = true
+}
+
 pub live progress = @saved.value
 
 pub live puzzle = @shelf.first_where(it => it.start == @chosen.value)
