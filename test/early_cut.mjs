@@ -6,7 +6,7 @@ import { setTimeout as sleep } from "node:timers/promises";
 import { newProfile, visitAndCrash } from "./support/chromium.mjs";
 import { crashAfterAft, expectAftIsWhole } from "./support/crashed.mjs";
 
-const crashed = await crashAfterAft("p Enter", "FOX POX");
+const crashed = await crashAfterAft("POX");
 
 async function cutWhileLoading(slowdown, delay) {
   await visitAndCrash(newProfile(crashed), async (tab) => {

@@ -23,7 +23,7 @@ function holdUpTheDisk() {
   };
 }
 
-const crashed = await crashAfterAft("p Enter e p o x y Enter", "FOX POX EPOXY");
+const crashed = await crashAfterAft("POX EPOXY");
 
 // `words` are those on the bench once the action has taken effect.
 async function actEarly(words, act) {

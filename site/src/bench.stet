@@ -83,9 +83,14 @@ pub fn hint() {
   @hinted = @sketch.pencil
 }
 
-pub fn cut() {
-  if studio.viewing is not none { return }
-  if studio.cut(@ready_word else return) { playback.show_cut() }
+// While the page is opening, a cut has to wait. It's dropped if its word is then no longer ready.
+pub action cut() {
+  skip if running
+
+  word = copy @ready_word else return
+  await studio.until_restored()
+  if studio.viewing is not none or @ready_word != word { return }
+  if studio.cut(word) { playback.show_cut() }
 }
 
 pub action start_afresh() {
@@ -94,7 +99,9 @@ pub action start_afresh() {
   // Another tab may change either of these while the question is open.
   puzzle = copy studio.puzzle
   seen = copy studio.tile
-  if not await may_scrap(seen) or studio.viewing is not none { return }
+  if not await may_scrap(seen) { return }
+  await studio.until_restored()
+  if studio.viewing is not none { return }
   studio.start_afresh(puzzle, seen)
   Window.focus("tile")
 }
@@ -111,6 +118,7 @@ pub action try_again_from(opening: Tile) {
   puzzle = copy studio.puzzle
   seen = copy studio.tile
   if not await may_replace(seen, opening) { return }
+  await studio.until_restored()
   studio.stop_viewing()
   studio.try_again_from(puzzle, seen, opening)
   Window.scroll_to("top")

@@ -28,6 +28,11 @@ task wait_for_restoring {
   @is_restored = true
 }
 
+// The prover learns nothing from `await until`, so the loop tells it what has been waited for.
+pub fn until_restored() {
+  while not @is_restored { await until @is_restored }
+}
+
 pub live progress = @saved.value
 
 pub live puzzle = @shelf.first_where(it => it.start == @chosen.value)

@@ -97,6 +97,12 @@ async function openTab(send) {
     texts: (selector) =>
       tab.run((it) => [...document.querySelectorAll(it)].map((one) => one.textContent), selector),
     expectWords: (words) => expectSoon(() => tab.texts("#readings .word"), words.split(" ")),
+    async cutAll(words) {
+      for (const word of words.split(" ")) {
+        await tab.press([...word.toLowerCase(), "Enter"].join(" "));
+        await expectSoon(async () => (await tab.texts("#readings .word")).includes(word), true);
+      }
+    },
   };
 
   return tab;

@@ -2,21 +2,19 @@
 import { setTimeout as sleep } from "node:timers/promises";
 import { expectSoon, newProfile, visitAndCrash } from "./chromium.mjs";
 
-// The keys make these words on FOX, in good time. It returns the profile that the crash leaves.
-export async function crashAfterAft(keys, words) {
+// These words are cut on FOX first, in good time. It returns the profile that the crash leaves.
+export async function crashAfterAft(wordsOnFox) {
   const profile = newProfile();
   await visitAndCrash(profile, async (tab) => {
     await tab.visit();
     await tab.expectWords("FOX");
-    await tab.press(keys);
-    await tab.expectWords(words);
+    await tab.cutAll(wordsOnFox);
 
     // Chromium writes localStorage to disk five seconds after a change, and then rests for a minute.
     await sleep(7000);
     await tab.click("AFT 1 of 5");
     await tab.expectWords("AFT");
-    await tab.press("a p t Enter a r t Enter c a r t Enter h e a r t Enter");
-    await tab.expectWords("AFT APT ART CART HEART");
+    await tab.cutAll("APT ART CART HEART");
     await sleep(10_000);
   });
 
