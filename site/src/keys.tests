@@ -1,6 +1,6 @@
 import json
 import test_tabs { BrowserTab, css }
-import ./player { advice, open_silent_game, press_all, reading }
+import ./player { advice, link_to, open_silent_game, press_all, reading }
 import ./progress { Progress }
 
 with test_tabs
@@ -63,10 +63,10 @@ test "a stray letter that left no pencil shows, and can be rubbed out" {
   expect tab.texts(css("#run")) == ["Typed P"] and tab.is_enabled("Cut POX")
 }
 
-// The patterns that have been cut on the last tile, as they're saved.
-fn cut_on_if(tab: BrowserTab) -> List<Text> {
+// The patterns that have been cut on a start, as they're saved.
+fn cut_on(tab: BrowserTab, start: Str) -> List<Text> {
   progress = json.decode<Progress>(tab.stored(:unsent, "progress") else return [])
-  progress.working.get("..IF.") else []
+  progress.working.get(start) else []
 }
 
 test "a typed word is cut in the place where its run put it" {
@@ -79,7 +79,7 @@ test "a typed word is cut in the place where its run put it" {
   tab = open_silent_game()
   tab.click("IF 1 of 11")
   press_all(tab, "{keys} enter")
-  expect cut_on_if(tab) == [pattern]
+  expect cut_on(tab, "..IF.") == [pattern]
 }
 
 test "letters from the rack only fill spaces one at a time" {
@@ -104,5 +104,48 @@ test "AJAR can be cut on IF, with its last space empty" {
   tab = open_silent_game()
   tab.click("IF 1 of 11")
   press_all(tab, "a j a r enter")
-  expect cut_on_if(tab) == ["AJAR."]
+  expect cut_on(tab, "..IF.") == ["AJAR."]
+}
+
+fn open_hinted(start: Str) -> BrowserTab {
+  tab = open_silent_game()
+  tab.visit(link_to(start))
+  tab.click("Hint")
+  tab
+}
+
+test "a word that's typed straight after a hint is the one that's cut" {
+  set_time_limit(120s)
+  (start, keys, pattern, open_places) = each(
+    ("BAIL.", "b a k e", "BAKE.", 3),
+    ("..AFT", "r a f t", ".RAFT", 2),
+    ("...OW", "b l o w", ".BLOW", 0),
+  )
+  tab = open_hinted(start)
+  press_all(tab, keys)
+  expect tab.texts(css("#run")) == ["Typed {pattern.replace(".", "")}"]
+  tab.press("enter")
+  expect cut_on(tab, start) == [pattern] and tab.count(css("#readings .open")) == open_places
+}
+
+test "a slip after a hint cuts nothing, and Backspace doesn't bring the hint back" {
+  tab = open_hinted("BAIL.")
+  press_all(tab, "b a x e enter")
+  expect advice(tab).starts_with("The A didn't fit") and cut_on(tab, "BAIL.") == []
+  press_all(tab, "backspace backspace backspace backspace")
+  expect tab.is_disabled("Rub out")
+}
+
+test "a hint can be cut as it is, or finished by typing or from the rack" {
+  set_time_limit(120s)
+  (start, rack, keys, pattern) = each(
+    ("BAIL.", "", "right e", "BAKE."),
+    ("BAIL.", "", "k e", "BAKE."),
+    ("BAIL.", "K E", "", "BAKE."),
+    ("..AFT", "", "", "..APT"),
+  )
+  tab = open_hinted(start)
+  for letter in rack.words() { tab.click(letter) }
+  press_all(tab, "{keys} enter")
+  expect cut_on(tab, start) == [pattern]
 }
