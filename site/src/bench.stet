@@ -79,7 +79,7 @@ pub fn rub_out() {
 
 pub fn hint() {
   goal = studio.outlook.hint else return
-  @draft.revise((edit it, cut) => it.step_toward(goal, cut))
+  @draft.hint(goal)
   @hinted = @sketch.pencil
 }
 

@@ -232,6 +232,9 @@ pub fn Draft.write(edit self, letter: Letter) {
   if not fits { @misfit = letter }
 }
 
+// Pencils in one more of the goal's letters.
+pub fn Draft.hint(edit self, goal: Face) { @revise((edit it, cut) => it.step_toward(goal, cut)) }
+
 // Any change to the pencil or the cursor ends the run, unless it's made by typing. `change` is
 // given the sketch, and the face beneath it.
 pub fn Draft.revise(edit self, change: fn(edit Sketch, Face)) {
@@ -252,4 +255,31 @@ fn Draft.show(edit self, take run: Run) {
   @sketch = sketch
   @misfit = misfit
   @run = if run.letters.is_empty() { none } else { run }
+}
+
+spec fn Draft.after_hint(self, goal: Face) -> Draft {
+  var draft = self
+  draft.hint(goal)
+  draft
+}
+
+spec fn Draft.after_typing(self, letters: [Letter]) -> Draft {
+  last = letters.last() else return self
+  var draft = @after_typing(letters[..letters.size - 1])
+  draft.type_letter(last)
+  draft
+}
+
+// Whatever came before a hint, a word that can follow and is typed after it is the one that's cut.
+pub proof fn a_word_typed_after_a_hint_is_cut(earlier: Draft, goal: Face, letters: List<Letter>) {
+  spec hinted = earlier.after_hint(goal)
+  spec run = Run { start: hinted.sketch.cursor, letters }
+
+  require hinted.sketch != earlier.sketch and letters.size > 0
+
+  claim hinted.after_typing(letters).run == run
+  claim if any first in 0..space_count { run.can_follow_at(first, earlier.tile) } {
+    hinted.after_typing(letters).ready_word() is some(word)
+      and any first in 0..space_count { run.spells(word, first) }
+  }
 }

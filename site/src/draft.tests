@@ -42,11 +42,13 @@ test "a word that can follow isn't said to have a letter that won't fit" {
   expect shown(draft) == "..LOW" and draft.misfit is none
 }
 
-test "every word that can follow a starting word can be typed on it" {
+test "every word that can follow a starting word can be typed on it, after any number of hints" {
+  hint_count = each(0..=3)
   for puzzle in puzzles.all() {
     tile = puzzle.fresh
     for face in tile.lexicon.faces.filter(it => it.follows(tile.face())) {
       var draft = Draft(tile)
+      for _ in 0..hint_count { draft.hint(puzzle.longest[1]) }
       type_all(edit draft, face.word())
       expect draft.sketch.verdict(tile) == :ready(face.word())
       expect draft.ready_word()?.word() == face.word()
@@ -55,14 +57,19 @@ test "every word that can follow a starting word can be typed on it" {
 }
 
 type Key = e | a | r | s
-type Step = type_key(Key) | type_ear | pick(Key) | backspace | left | right | toggle_foot
+type Step = type_key(Key) | type_ear | pick(Key) | backspace | left | right | toggle_foot | hint
 
 // These can follow IF, from left to right.
 const followers = ".EAR. ..EAR .EARS REAR. .REAR .ERA. ..ERA SEAR."
 
 // The rules for typing, in plain terms. `filled` is the sketch that the letters would make if they
 // only filled spaces one at a time, and `earlier` has what it was before each letter of the run.
-data Model { filled: Sketch, typed: Text = "", earlier: List<Sketch> = [] }
+data Model {
+  filled: Sketch,
+  typed: Text = "",
+  earlier: List<Sketch> = [],
+  last_change: Step? = none,
+}
 
 fn Model.sketch(self) -> Sketch {
   places = faces_of(followers).filter(face => face.word() == @typed)
@@ -93,6 +100,7 @@ fn Model.ready_word(self) -> Face? {
 }
 
 fn Model.type_letter(edit self, letter: Letter) {
+  if @last_change.take() == :hint { @filled.pencil = Face {} }
   if @typed != "" or @filled.pencil == Face {} {
     @typed += letter.capital()
     @earlier.push(@filled)
@@ -144,9 +152,13 @@ test "a draft agrees with the rules for typing, whatever comes between the lette
         draft.revise((edit it, _) => it.toggle(foot, cut))
         by_hand.toggle(foot, cut)
       }
+      :hint => {
+        draft.hint(face_of(".EARS"))
+        by_hand.step_toward(face_of(".EARS"), cut)
+      }
     }
 
-    if by_hand != model.sketch() { model = Model { filled: by_hand } }
+    if by_hand != model.sketch() { model = Model { filled: by_hand, last_change: step } }
     expect draft.sketch == model.sketch()
     expect draft.typed() == model.typed and draft.ready_word() == model.ready_word()
   }
