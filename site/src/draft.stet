@@ -5,8 +5,8 @@ import ./glyph { Glyph, Stroke }
 import ./sketch { Sketch }
 import ./tile { Tile }
 
-// Letters that were typed one after another, beginning with no pencil and the cursor at `start`.
-// It has those that didn't fit too.
+// Letters that were typed one after another, beginning with no pencil or straight after a hint, and
+// with the cursor at `start`. It has those that didn't fit too.
 data Run { start: Space, letters: List<Letter> }
 
 // The face has the run's letters, from the space `first` on, and nothing else.
@@ -127,6 +127,8 @@ pub type Draft {
   // The letter that was just tried in the cursor's space, if it didn't fit.
   pub readonly misfit: Letter? = none,
   run: Run? = none,
+  // Whether a hint was the last thing to change the pencil or the cursor.
+  is_hinted: Bool = false,
 }
   // If the run spells a word that can follow, then that word is what a cut would make.
   claim if @run is some(run) and any first in 0..space_count { run.can_follow_at(first, @tile) } {
@@ -149,7 +151,7 @@ pub type Draft {
       }
 
 pub fn Draft.new(take tile: Tile) -> Draft {
-  claim result.run is none and result.sketch.pencil == Face {}
+  claim result.run is none and not result.is_hinted and result.sketch.pencil == Face {}
 
   Draft { sketch: Sketch.blank(tile.face()), tile }
 }
@@ -195,7 +197,7 @@ pub fn Draft.type_letter(edit self, letter: Letter) {
   // The run has each letter that's typed, whether or not it fits.
   claim if old @run is some(was) {
     @run is some(run) and run.start == was.start and run.letters == was.letters + [letter]
-  } else if (old @sketch).pencil == Face {} {
+  } else if (old @sketch).pencil == Face {} or old @is_hinted {
     @run is some(run) and run.start == (old @sketch).cursor and run.letters == [letter]
   } else {
     @run is none
@@ -203,7 +205,7 @@ pub fn Draft.type_letter(edit self, letter: Letter) {
 
   if @run is some(run) {
     @show(Run { ..run, letters: run.letters + [letter] })
-  } else if @sketch.pencil == Face {} {
+  } else if @sketch.pencil == Face {} or @is_hinted {
     @show(Run { start: @sketch.cursor, letters: [letter] })
   } else {
     @write(letter)
@@ -233,16 +235,27 @@ pub fn Draft.write(edit self, letter: Letter) {
 }
 
 // Pencils in one more of the goal's letters.
-pub fn Draft.hint(edit self, goal: Face) { @revise((edit it, cut) => it.step_toward(goal, cut)) }
+pub fn Draft.hint(edit self, goal: Face) {
+  claim @is_hinted == (@sketch != old @sketch or old @is_hinted)
+
+  earlier = copy @sketch
+  @revise((edit it, cut) => it.step_toward(goal, cut))
+  if @sketch != earlier { @is_hinted = true }
+}
 
 // Any change to the pencil or the cursor ends the run, unless it's made by typing. `change` is
 // given the sketch, and the face beneath it.
 pub fn Draft.revise(edit self, change: fn(edit Sketch, Face)) {
   claim if @sketch == old @sketch { @run == old @run } else { @run is none }
+  claim @is_hinted == (old @is_hinted and @sketch == old @sketch)
 
   var sketch = @sketch
   change(edit sketch, @tile.face())
-  if sketch != @sketch { @run = none }
+  if sketch != @sketch {
+    @run = none
+    @is_hinted = false
+  }
+
   @sketch = sketch
   @misfit = none
 }
@@ -250,36 +263,53 @@ pub fn Draft.revise(edit self, change: fn(edit Sketch, Face)) {
 // Draws the pencil afresh from a run. A run with no letters is over.
 fn Draft.show(edit self, take run: Run) {
   claim if run.letters.is_empty() { @run is none } else { @run == run }
+  claim not @is_hinted
 
   (sketch, misfit) = run.written_from(run.place(@tile) else run.start, @tile.face())
   @sketch = sketch
   @misfit = misfit
   @run = if run.letters.is_empty() { none } else { run }
+  @is_hinted = false
 }
 
-spec fn Draft.after_hint(self, goal: Face) -> Draft {
+// These two are for the lemma below, since a claim can't call a method that edits.
+fn Draft.after_hint(self, goal: Face) -> Draft {
   var draft = self
   draft.hint(goal)
   draft
 }
 
-spec fn Draft.after_typing(self, letters: [Letter]) -> Draft {
-  last = letters.last() else return self
-  var draft = @after_typing(letters[..letters.size - 1])
-  draft.type_letter(last)
+fn Draft.after_typing(self, letters: [Letter]) -> Draft {
+  proved require @is_hinted and @run is none and letters.size > 0
+  claim identical(result.tile, @tile)
+  claim result.run is some(run) and run.start == @sketch.cursor and run.letters == letters
+
+  var draft = self
+  for at, letter in letters {
+    invariant identical(draft.tile, @tile)
+    invariant if at == 0 {
+      identical(draft, self)
+    } else {
+      draft.run is some(run) and run.start == @sketch.cursor and run.letters == letters[..at]
+    }
+
+    draft.type_letter(letter)
+  }
+
   draft
 }
 
-// Whatever came before a hint, a word that can follow and is typed after it is the one that's cut.
+// If a hint changes the sketch, a word that can follow and is typed next is the one to be cut.
 pub proof fn a_word_typed_after_a_hint_is_cut(earlier: Draft, goal: Face, letters: List<Letter>) {
   spec hinted = earlier.after_hint(goal)
   spec run = Run { start: hinted.sketch.cursor, letters }
 
   require hinted.sketch != earlier.sketch and letters.size > 0
 
-  claim hinted.after_typing(letters).run == run
   claim if any first in 0..space_count { run.can_follow_at(first, earlier.tile) } {
     hinted.after_typing(letters).ready_word() is some(word)
       and any first in 0..space_count { run.spells(word, first) }
   }
+
+  prove hinted.after_typing(letters).run == run
 }

@@ -14,7 +14,10 @@ pub view Help(on.close) {
         "It has to keep every stroke that's cut, in the same place. Drag from dot to dot, or choose "
         "a space and then pick or type a letter. You can also type a whole word, and it will find "
         "its own place. The letters that you type show on the tile. If one doesn't fit, or there are "
-        "too many, nothing can be cut until they spell a word that can follow. Escape clears them."
+        "too many, nothing can be cut until they spell a word that can follow. Escape clears them. "
+        "Straight after a hint, typing rubs the hint out and begins a new word. Over any other "
+        "pencil, or a hint's once you've chosen another space, typed letters only fill spaces one at "
+        "a time, so check the word on the button before you cut."
       </li>
       <li>
         <strong>"Cut it, "</strong>

@@ -10,6 +10,7 @@ test "the help charts the letters, and keeps its keys from the tile" {
   expect tab.count(css("#changes li")) == "CEFHIJKLOPRU".size and tab.count(role(:dialog)) == 1
   expect tab.has_text(role(:dialog), "You can also type a whole word")
   expect tab.has_text(role(:dialog), "The letters that you type show on the tile.")
+  expect tab.has_text(role(:dialog), "or a hint's once you've chosen another space, typed letters")
   expect tab.has_text(role(:dialog), "a new tile with the words up to that one already cut.")
   expect tab.texts(css("dialog p strong")) == ["New tile", "Today's tile", "Share"]
   tab.press("q")
