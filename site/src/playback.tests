@@ -1,5 +1,5 @@
-import test_tabs { wait }
-import ./player { cut_all, open_game, reading, surface_at, watch }
+import test_tabs { BrowserTab, wait }
+import ./player { cut_all, link_to, open_game, press_all, reading, surface_at, watch }
 
 with test_tabs
 
@@ -62,4 +62,37 @@ test "leaving a tile ends its replay" {
     expect reading(tab) == word
     wait(1s)
   }
+}
+
+// The sent tile and the one in play both have CAT and then these words.
+fn hold_sent_twin_and_go_back(patterns: Str) -> BrowserTab {
+  tab = open_game()
+  tab.visit(link_to(".CAT. {patterns}"))
+  tab.set_frame_rate(5)
+  cut_all(tab, ".BATH")
+  tab.click("Try again")
+  cut_all(tab, patterns)
+  tab.click("View sent tile")
+  tab.click("CAT")
+  expect reading(tab) == "CAT"
+  tab.click("Back to the tile in play")
+  tab
+}
+
+test "the tile in play has its last word and its leaves, after a sent one like it was held" {
+  set_time_limit(120s)
+  tab = hold_sent_twin_and_go_back(".CATS")
+  veins = [(159.0, 485.0), (293.0, 473.0), (428.0, 485.0)]
+  expect reading(tab) == "CATS"
+  expect veins.map(vein => surface_at(tab, vein)) == [:clay, :clay, :slip]
+}
+
+test "pencil goes on the last word, after a sent tile with the same words was held" {
+  set_time_limit(120s)
+  tab = hold_sent_twin_and_go_back(".CATS .EATS")
+  press_all(tab, "f e a t s")
+  top_of_first_f = (132.0, 218.0)
+  bar_of_e = (302.0, 310.0)
+  expect reading(tab) == "EATS" and tab.is_enabled("Cut FEATS")
+  expect surface_at(tab, top_of_first_f) == :pencil and surface_at(tab, bar_of_e) == :clay
 }
