@@ -1,5 +1,7 @@
-import test_tabs { BrowserTab, wait }
-import ./player { cut_all, link_to, open_game, press_all, reading, surface_at, watch }
+import test_tabs { BrowserTab, role, wait }
+import ./player {
+  cut_all, link_to, open_game, open_silent_game, press_all, reading, surface_at, watch, words,
+}
 
 with test_tabs
 
@@ -95,4 +97,46 @@ test "pencil goes on the last word, after a sent tile with the same words was he
   bar_of_e = (302.0, 310.0)
   expect reading(tab) == "EATS" and tab.is_enabled("Cut FEATS")
   expect surface_at(tab, top_of_first_f) == :pencil and surface_at(tab, bar_of_e) == :clay
+}
+
+table Button | label: Str {
+  view_best  | "View best tile"
+  view_sent  | "View sent tile"
+  replay     | "Replay"
+  hold_fox   | "FOX"
+  hold_pox   | "POX"
+  try_again  | "Try again from POX"
+  back       | "Back to the tile in play"
+}
+
+type CutCount = Int where 0 <= it <= 2
+type Move = press(Button) | pause | play_in_another_tab(CutCount)
+
+// The best tile is FOX, POX and BOX, and the one in play has some or all of those.
+fn save_fox(tab: BrowserTab, cut_count: CutCount) {
+  working = [`".POX."`, `".BOX."`][..cut_count].join(",")
+  best = `"best":{".FOX.":[".POX.",".BOX."]}`
+  tab.store(:unsent, "progress", "\{\"working\":\{\".FOX.\":[{working}]},{best}}")
+}
+
+test "a tile that can be pencilled shows its last word, whatever was viewed, held or replayed" (
+  moves: List<Move>,
+) {
+  set_time_limit(120s)
+  tab = open_silent_game()
+  tab.visit(link_to(".FOX. .POX."))
+  tab.set_frame_rate(5)
+  save_fox(tab, 1)
+  for move in moves + [Move.press(:back)] {
+    match move {
+      :press(button) => {
+        target = role(:button, button.label)
+        if tab.is_visible(target) { tab.press_in(target, "enter") }
+      }
+      :pause => wait(1s)
+      :play_in_another_tab(cut_count) => save_fox(tab, cut_count)
+    }
+
+    if tab.is_visible("Hint") { expect words(tab).ends_with(reading(tab)) }
+  }
 }
