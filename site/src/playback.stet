@@ -1,25 +1,29 @@
 // Plays the cutting of a word, and the replay of a finished tile. It only changes what's shown.
 import ./face { Face }
 import ./sound
-import ./studio
+import ./studio { Exhibit }
 import ./timeline { Frame, Needle }
 
-// A frame is kept with the history that it belongs to, so that it's never shown on another tile.
-data Showing { history: List<Face>, frame: Frame, is_held: Bool = false }
+// Which tile is on the bench. A best or a sent one may have the same words as the one in play.
+data Subject { viewing: Exhibit?, history: List<Face> }
+
+// A frame is kept with the tile that it belongs to, so that it's never shown on another.
+data Showing { subject: Subject, frame: Frame, is_held: Bool = false }
 
 type Reel = cutting | firing | replaying
 
 var showing: Showing? = none
 
-pub live frame = if @showing is some(showing) and showing.history == studio.shown.history {
+live on_bench = Subject { viewing: studio.viewing, history: studio.shown.history }
+
+pub live frame = if @showing is some(showing) and showing.subject == @on_bench {
   showing.frame
 } else {
   Frame { word_count: studio.shown.history.size }
 }
 
 // Whether the player chose that frame, and a replay isn't merely passing it.
-pub live is_held =
-  @showing is some(showing) and showing.history == studio.shown.history and showing.is_held
+pub live is_held = @showing is some(showing) and showing.subject == @on_bench and showing.is_held
 
 pub fn show_cut() {
   if studio.shown.is_finished() { play([:cutting, :firing, :replaying]) } else { play([:cutting]) }
@@ -30,11 +34,11 @@ pub fn replay() { play([:replaying]) }
 // Shows the tile as it was when it had been this many words.
 pub fn hold(word_count: Int) {
   play.stop()
-  @showing = Showing { history: studio.shown.history, frame: Frame { word_count }, is_held: true }
+  @showing = Showing { subject: @on_bench, frame: Frame { word_count }, is_held: true }
 }
 
 task stop_when_the_tile_changes {
-  run while @showing is some(showing) and showing.history != studio.shown.history
+  run while @showing is some(showing) and showing.subject != @on_bench
 
   play.stop()
   @showing = none
@@ -43,7 +47,8 @@ task stop_when_the_tile_changes {
 action play(reels: List<Reel>) {
   restart if running
 
-  history = copy studio.shown.history
+  subject = copy @on_bench
+  history = subject.history
   for reel in reels {
     var seconds = 0.0
     var last_time: F64? = none
@@ -51,7 +56,7 @@ action play(reels: List<Reel>) {
     while frame_of(reel, history, seconds) is some(next) {
       still = Frame { word_count: next.word_count }
       prefers_stillness = Window.matches_media("(prefers-reduced-motion: reduce)")
-      @showing = Showing { history, frame: if prefers_stillness { still } else { next } }
+      @showing = Showing { subject, frame: if prefers_stillness { still } else { next } }
       sound_move(needle, next.needle(history))
       needle = next.needle(history)
       now = await Window.next_frame()

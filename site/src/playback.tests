@@ -1,4 +1,4 @@
-import test_tabs { BrowserTab, role, wait }
+import test_tabs { BrowserTab, open_tab, role, wait }
 import ./player {
   cut_all, link_to, open_game, open_silent_game, press_all, reading, surface_at, watch, words,
 }
@@ -111,6 +111,7 @@ table Button | label: Str {
 
 type CutCount = Int where 0 <= it <= 2
 type Move = press(Button) | pause | play_in_another_tab(CutCount)
+type Moves = List<Move> where it.size <= 12
 
 // The best tile is FOX, POX and BOX, and the one in play has some or all of those.
 fn save_fox(tab: BrowserTab, cut_count: CutCount) {
@@ -120,12 +121,12 @@ fn save_fox(tab: BrowserTab, cut_count: CutCount) {
 }
 
 test "a tile that can be pencilled shows its last word, whatever was viewed, held or replayed" (
-  moves: List<Move>,
+  moves: Moves,
 ) {
   set_time_limit(120s)
-  tab = open_silent_game()
-  tab.visit(link_to(".FOX. .POX."))
+  tab = open_tab(link_to(".FOX. .POX."))
   tab.set_frame_rate(5)
+  tab.store(:local, "sound", "false")
   save_fox(tab, 1)
   for move in moves + [Move.press(:back)] {
     match move {
@@ -139,4 +140,13 @@ test "a tile that can be pencilled shows its last word, whatever was viewed, hel
 
     if tab.is_visible("Hint") { expect words(tab).ends_with(reading(tab)) }
   }
+}
+
+test "a best tile's replay ends when another tab makes it the one in play" {
+  tab = open_silent_game()
+  save_fox(tab, 1)
+  tab.click("View best tile")
+  expect reading(tab) == "FOX"
+  save_fox(tab, 2)
+  expect reading(tab) == "BOX" and tab.is_visible("Hint")
 }
