@@ -71,7 +71,8 @@ async function openTab(send) {
   const { sessionId } = await send("Target.attachToTarget", { targetId, flatten: true });
   const tab = {
     send: (method, params) => send(method, params, sessionId),
-    visit: () => tab.send("Page.navigate", { url: `http://127.0.0.1:${server.address().port}/` }),
+    visit: (link = "") =>
+      tab.send("Page.navigate", { url: `http://127.0.0.1:${server.address().port}/${link}` }),
 
     // Calls a function in the page, so it can only use its arguments and the page's globals.
     async run(code, ...args) {
