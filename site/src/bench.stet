@@ -16,7 +16,9 @@ tested claim @draft.tile.history == studio.tile.history
 tested claim if studio.viewing is not none { @sketch.pencil == Face {} }
 
 // A tile that can be pencilled shows its last word.
-tested claim if @is_workable { playback.frame.word_count == studio.tile.history.size and not playback.is_held }
+tested claim if @is_workable {
+  playback.frame.word_count == studio.tile.history.size and not playback.is_held
+}
 
 // The pencil marks that the last hint left.
 var hinted: Face? = none

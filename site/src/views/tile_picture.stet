@@ -3,14 +3,19 @@ import ../layout
 import ../paint/picture
 import ../scene { Scene }
 
-// A canvas that's `pixels` wide, and is painted again whenever its scene changes.
+// A canvas that's `pixels` wide, and is painted again whenever its scene changes, or the browser
+// has wiped it by restarting its graphics.
 pub view TilePicture(scene: Scene, pixels: Int, ...canvas) {
   var mounted: HTMLCanvasElement? = none
 
   task repaint {
     restart on scene, @mounted is none
 
-    if @mounted is some(canvas) { picture.paint(canvas, scene) }
+    canvas = copy @mounted else return
+    loop {
+      picture.paint(canvas, scene)
+      _ = await canvas.next_contextrestored()
+    }
   }
 
   <canvas
