@@ -1,5 +1,5 @@
-import test_tabs { css, open_tab }
-import ./player { advice, cut_all, press_all, reading }
+import test_tabs { BrowserTab, css, open_tab }
+import ./player { advice, all_saved, cut_all, press_all, reading }
 
 with test_tabs
 
@@ -52,4 +52,26 @@ test "any start that a word can follow may be the chosen one, and FOX stands in 
   tab = open_tab("/")
   tab.store(:local, "chosen", "\"{start}\"")
   expect reading(tab) == word and tab.texts(css("#score h2")) == [count]
+}
+
+fn says_unreadable(tab: BrowserTab) -> Bool {
+  tab.is_visible("Your saved tiles couldn't be read, so the shelf starts afresh.")
+}
+
+test "the page says that saved tiles couldn't be read, until the next are saved" {
+  set_time_limit(120s)
+  tab = open_tab("/")
+  expect not says_unreadable(tab)
+  cut_all(tab, ".POX.")
+  whole = tab.stored(:unsent, "progress") else panic("POX was saved")
+  damaged = whole[..whole.size - 5]
+  tab.store(:unsent, "progress", damaged, is_heard: false)
+  tab.reload()
+  expect says_unreadable(tab) and tab.is_visible("FOX 1 of 4")
+
+  cut_all(tab, ".POX.")
+  expect not says_unreadable(tab)
+  tab.reload()
+  expect not says_unreadable(tab) and reading(tab) == "POX"
+  expect all_saved(tab).any(((_, text)) => text == damaged)
 }
