@@ -1,5 +1,5 @@
 import test_tabs { BrowserTab, css, open_tab }
-import ./player { advice, all_saved, cut_all, press_all, reading }
+import ./player { advice, all_saved, cut_all, open_silent_game, press_all, reading }
 
 with test_tabs
 
@@ -74,4 +74,32 @@ test "the page says that saved tiles couldn't be read, until the next are saved"
   tab.reload()
   expect not says_unreadable(tab) and reading(tab) == "POX"
   expect all_saved(tab).any(((_, text)) => text == damaged)
+}
+
+// What an area may hold. A text that's `misshapen` is JSON, but isn't a record of tiles.
+table Saved | text: Str?                        | is_readable: Bool {
+  nothing   | none                              | true
+  whole     | `{"working":{".FOX.":[".FOXY"]}}` | true
+  cut_short | `{"working":{".FOX.":[".FO`       | false
+  empty     | ""                                | false
+  misshapen | `{"working":[".FOXY"]}`           | false
+}
+
+test "it says so exactly when the latest saved text can't be read, and never loses that text" {
+  set_time_limit(120s)
+  (earlier, current) = (each(Saved.nothing, :whole, :cut_short), each(Saved.all))
+  tab = open_silent_game()
+  tab.store(:local, "progress", earlier.text)
+  tab.store(:unsent, "progress", current.text)
+  tab.reload()
+  latest = if current == :nothing { earlier } else { current }
+  expect says_unreadable(tab) == not latest.is_readable
+
+  tab.click("AFT 1 of 5")
+  expect says_unreadable(tab) == not latest.is_readable
+  cut_all(tab, "..APT")
+  expect not says_unreadable(tab)
+  if not latest.is_readable {
+    expect all_saved(tab).any(((_, text)) => text == latest.text)
+  }
 }
