@@ -12,6 +12,7 @@ import ./views/readings { Readings }
 import ./views/refused_link { RefusedLink }
 import ./views/score { Score }
 import ./views/shelf { OwnShelf, Shelf }
+import ./views/warning { Warning }
 import ./views/workbench { Workbench }
 
 // A tile is only scrapped if it's finished, or the player has agreed.
@@ -62,6 +63,7 @@ view Page() {
         </button>
       </div>
     </header>
+    if studio.is_unreadable { <UnreadableTiles/> }
     if inbox.refusal is some(refusal) { <RefusedLink refusal={refusal}/> }
     <main>
       <Score/>
@@ -74,6 +76,16 @@ view Page() {
     if @shows_help { <Help on.close={@shows_help = false}/> }
     <dialog.ConfirmDialog/>
   </div>
+}
+
+view UnreadableTiles() {
+  var is_dismissed = false
+
+  if not @is_dismissed {
+    <Warning on.dismiss={@is_dismissed = true}>
+      "Your saved tiles couldn't be read, so the shelf starts afresh."
+    </Warning>
+  }
 }
 
 view SoundButton() {

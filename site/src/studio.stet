@@ -35,6 +35,10 @@ pub fn until_restored() {
 
 pub live progress = @saved.value
 
+// Whether the latest saved text can't be read. Until it's restored, a later one may yet come.
+pub live is_unreadable =
+  @is_restored and (@saved.is_unreadable or (@saved.found is none and @saved_earlier.is_unreadable))
+
 pub live puzzle = @shelf.first_where(it => it.start == @chosen.value)
   else (Puzzle.of(@chosen.value, @words) else @shelf[0])
 

@@ -103,3 +103,17 @@ test "it says so exactly when the latest saved text can't be read, and never los
     expect all_saved(tab).any(((_, text)) => text == latest.text)
   }
 }
+
+test "that message is near the top, outlasts a save that fails, and can be dismissed" {
+  set_time_limit(120s)
+  tab = open_silent_game()
+  tab.store(:unsent, "progress", "not JSON")
+  tab.resize(360, 740)
+  tab.set_storage_full(true)
+  cut_all(tab, ".POX.")
+  expect says_unreadable(tab) and not tab.overflows_horizontally(css("html"))
+  expect tab.bounding_box(css(".alert")).y < tab.bounding_box(css("#score")).y
+
+  tab.click(css(".alert button"))
+  expect not says_unreadable(tab) and tab.stored(:unsent, "progress") == "not JSON"
+}

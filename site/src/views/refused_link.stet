@@ -1,14 +1,11 @@
-import icons { Icon }
 import ../inbox
 import ../link { Refusal }
+import ./warning { Warning }
 
 pub view RefusedLink(refusal: Refusal) {
-  <div id="refusal" class="alert warning" role="alert">
-    <p>"That link {fault(refusal)}, so it wasn't opened."</p>
-    <button class="ghost icon" aria-label="Dismiss" on.click={inbox.dismiss()}>
-      <Icon name={icons.x}/>
-    </button>
-  </div>
+  <Warning id="refusal" on.dismiss={inbox.dismiss()}>
+    "That link {fault(refusal)}, so it wasn't opened."
+  </Warning>
 }
 
 table fault(refusal: Refusal) -> Str {

@@ -1,4 +1,4 @@
-#refusal {
+.alert {
   display: flex;
   align-items: center;
   justify-content: space-between;
