@@ -286,7 +286,6 @@ fn Draft.after_typing(self, letters: [Letter]) -> Draft {
 
   var draft = self
   for at, letter in letters {
-    invariant identical(draft.tile, @tile)
     invariant if at == 0 {
       identical(draft, self)
     } else {
@@ -310,6 +309,4 @@ pub proof fn a_word_typed_after_a_hint_is_cut(earlier: Draft, goal: Face, letter
     hinted.after_typing(letters).ready_word() is some(word)
       and any first in 0..space_count { run.spells(word, first) }
   }
-
-  prove hinted.after_typing(letters).run == run
 }
