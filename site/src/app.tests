@@ -1,10 +1,10 @@
-import test_tabs { becomes_true, css, open_tab, wait }
-import ./player { advice, cut_all, press_all, reading, surface_at }
+import test_tabs { becomes_true, css, wait }
+import ./player { advice, cut_all, open_game, press_all, reading, surface_at }
 
 with test_tabs
 
 test "a letter is pencilled first, and shows the clay once it's cut" {
-  tab = open_tab("/")
+  tab = open_game()
   expect surface_at(tab, player.top_of_f) == :clay
   expect surface_at(tab, player.bowl_of_p) == :slip
   tab.click("P")
@@ -16,7 +16,7 @@ test "a letter is pencilled first, and shows the clay once it's cut" {
 }
 
 test "the rack lights up the letters that fit the cursor's space" {
-  tab = open_tab("/")
+  tab = open_game()
   expect tab.texts(css(".fits")) == ["A", "B", "E", "F", "P", "R"]
   tab.click("Next space")
   expect tab.texts(css(".fits")) == ["O", "Q"]
@@ -25,7 +25,7 @@ test "the rack lights up the letters that fit the cursor's space" {
 }
 
 test "a letter that doesn't fit is refused, and the scratches in its way are shown" {
-  tab = open_tab("/")
+  tab = open_game()
   tab.press("k")
   expect advice(tab) == "K won't fit in space 2, since it would lose a scratch."
   expect surface_at(tab, player.top_of_f) == :warning
@@ -35,14 +35,14 @@ test "a letter that doesn't fit is refused, and the scratches in its way are sho
 }
 
 test "a word that isn't listed can't be cut" {
-  tab = open_tab("/")
+  tab = open_game()
   press_all(tab, "r enter")
   expect advice(tab) == "ROX isn't in the word list."
   expect tab.is_disabled("Cut") and reading(tab) == "FOX"
 }
 
 test "pencil can be rubbed out, and scratches can't" {
-  tab = open_tab("/")
+  tab = open_game()
   press_all(tab, "p enter b")
   tab.click("Rub out")
   expect tab.is_disabled("Rub out")
@@ -53,7 +53,7 @@ test "pencil can be rubbed out, and scratches can't" {
 }
 
 test "Enter cuts after a click on a letter, but presses a button that was tabbed to" {
-  tab = open_tab("/")
+  tab = open_game()
   tab.click("P")
   press_all(tab, "enter enter b")
   tab.press_in("Rub out", "enter")
@@ -61,7 +61,7 @@ test "Enter cuts after a click on a letter, but presses a button that was tabbed
 }
 
 test "wherever the focus is, a word is cut by a new press of Enter, and not by a held one" {
-  tab = open_tab("/")
+  tab = open_game()
   tab.key_down("enter")
   tab.press("p")
   is_on_tile = each(true, false)
@@ -75,7 +75,7 @@ test "wherever the focus is, a word is cut by a new press of Enter, and not by a
 }
 
 test "a tile is finished only when no word can follow" {
-  tab = open_tab("/")
+  tab = open_game()
   cut_all(tab, ".BOX.")
   expect tab.is_visible("Cut")
   cut_all(tab, ".BOXY")
@@ -83,7 +83,7 @@ test "a tile is finished only when no word can follow" {
 }
 
 test "a hint gives one letter at a time, and clears away wrong pencil" {
-  tab = open_tab("/")
+  tab = open_game()
   tab.click("TIE 1 of 5")
   cut_all(tab, "..THE")
   press_all(tab, "left x t a")
@@ -97,7 +97,7 @@ test "a hint gives one letter at a time, and clears away wrong pencil" {
 
 test "the tile and the rack fit on a phone, and on a small laptop" {
   (width, height) = each((360, 740), (1366, 660))
-  tab = open_tab("/")
+  tab = open_game()
   tab.resize(width, height)
   rack = tab.bounding_box(css(".rack"))
   expect rack.y + rack.height <= F64(height)
@@ -106,7 +106,7 @@ test "the tile and the rack fit on a phone, and on a small laptop" {
 
 test "in a short window, the rack stays under the finger, and Enter still cuts" {
   (width, height) = each((844, 390), (375, 553))
-  tab = open_tab("/")
+  tab = open_game()
   tab.resize(width, height)
   tab.focus("Next space")
   rack = tab.bounding_box(css(".rack"))
@@ -120,7 +120,7 @@ test "in a short window, the rack stays under the finger, and Enter still cuts" 
 }
 
 test "a saved picture is of the finished tile, even while an earlier word is showing" {
-  tab = open_tab("/")
+  tab = open_game()
   cut_all(tab, ".POX. EPOXY")
   tab.click("POX")
   tab.click("Save picture")
@@ -132,11 +132,11 @@ test "a saved picture is of the finished tile, even while an earlier word is sho
 
 test "the page stands up to aimless clicking and typing" {
   set_time_limit(120s)
-  player.open_game().run_random_steps(60)
+  open_game().run_random_steps(60)
 }
 
 test "the advice mentions empty spaces only while there are some" {
-  tab = open_tab("/")
+  tab = open_game()
   tab.click("TIE 1 of 5")
   cut_all(tab, "..THE")
   expect advice(tab) == "Add strokes to THE, or choose an empty space and add a letter."

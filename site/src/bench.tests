@@ -2,7 +2,7 @@
 import test_tabs { BrowserTab, css, role, wait }
 import ./player {
   advice, all_saved, count, cut_all, link_to, open_game, open_silent_game, own_tiles, pick_start,
-  press_all, reading, share, surface_at, watch, words,
+  press_all, reading, rows, share, surface_at, watch, words,
 }
 
 with test_tabs
@@ -43,7 +43,6 @@ test "a tile that's tried again from ART is saved, and can go on to earn the bir
     tab.reload()
   }
 
-  tab.set_frame_rate(5)
   cut_all(tab, ".CART HEART")
   expect surface_at(tab, player.eye_of_bird) == :clay
   expect tab.is_visible("1 of 18 tiles have their longest chain")
@@ -128,8 +127,7 @@ test "the new tile knows what's out of reach, and can become the best" {
   hold_and_try_again(tab, "SWIFT")
   expect count(tab) == "2 of 11 words"
   expect advice(tab) == "There was a longer way, but this tile can still reach 3 words."
-  expect tab.texts(css("#readings li"))
-    == ["IF", "SWIFT", "still to find", "8 words are out of reach"]
+  expect rows(tab) == ["IF", "SWIFT", "still to find", "8 words are out of reach"]
   cut_all(tab, "SWEET")
   expect tab.is_visible("Replay") and not tab.is_visible("View best tile")
   tab.click("Try again")
@@ -225,10 +223,10 @@ test "far down a long chain, the button moves no row, and brings the new tile in
   tab.click("IF 11 of 11")
   tab.resize(width, height)
   tab.focus("BEAR")
-  rows = tab.bounding_boxes(css("#readings li"))
+  boxes = tab.bounding_boxes(css("#readings li"))
   tab.tap("BEAR")
   button = tab.bounding_box("Try again from BEAR")
-  expect tab.bounding_boxes(css("#readings li")) == rows and button.overlaps(rows[9])
+  expect tab.bounding_boxes(css("#readings li")) == boxes and button.overlaps(boxes[9])
   expect not tab.overflows_horizontally(css("html, #readings li, #readings .retry"))
 
   tab.tap("Try again from BEAR")

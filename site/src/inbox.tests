@@ -1,7 +1,7 @@
-import test_tabs { BrowserTab, css, open_tab, wait }
+import test_tabs { BrowserTab, css, wait }
 import ./player {
-  advice, all_saved, share, surface_at, watch, count, link_to, open_silent_game, own_tiles,
-  pick_start, press_all, reading,
+  advice, all_saved, count, link_to, open_game, open_silent_game, own_tiles, pick_start, press_all,
+  reading, rows, share, surface_at, watch,
 }
 
 with test_tabs
@@ -22,9 +22,7 @@ test "a friend sees the words that were sent only after finishing a tile, and th
   address = share(sender)
   sender.close()
 
-  tab = open_tab(address, browser: "friend")
-  tab.set_frame_rate(5)
-  tab.click("Turn sound off")
+  tab = open_silent_game(address: address, browser: "friend")
   expect reading(tab) == "CAT" and count(tab) == "1 of 6 words" and own_tiles(tab) == []
   expect sent(tab) == "6 words were sent to you. Finish your own tile to see them."
   expect not tab.is_visible("View sent tile")
@@ -35,7 +33,6 @@ test "a friend sees the words that were sent only after finishing a tile, and th
   press_all(tab, "b a t h enter")
   expect tab.is_visible("View sent tile")
   tab.reload()
-  tab.set_frame_rate(5)
   before = all_saved(tab)
   tab.click("View sent tile")
   expect watch(tab) == "CAT CATS EATS FEATS PEATS BEATS"
@@ -56,16 +53,15 @@ test "an unfinished sent tile is unfired and can't be worked, and a new link end
   progress = `{"working":{".FOX.":[".FOXY"]},"best":{".FOX.":["EPOXY"]}}`
   tab.store(:unsent, "progress", progress)
   tab.visit(link_to(".FOX. .POX."))
-  tab.set_frame_rate(5)
   tab.click("View best tile")
   tab.click("View sent tile")
   press_all(tab, "b o x y enter")
   wait(5s)
-  expect tab.texts(css("#readings li")) == ["FOX", "POX"] and tab.is_disabled("Start a fresh tile")
+  expect rows(tab) == ["FOX", "POX"] and tab.is_disabled("Start a fresh tile")
   expect surface_at(tab, player.blade_of_leaf) == :slip and tab.count(css(".rack")) == 0
   expect share(tab) == link_to(".FOX.") and tab.stored(:unsent, "progress") == progress
 
-  _ = open_tab(link_to(".FOX. .BOX. .BOXY"))
+  _ = open_game(address: link_to(".FOX. .BOX. .BOXY"))
   expect reading(tab) == "FOXY" and tab.is_visible("View sent tile") and tab.is_disabled("Rub out")
 }
 
@@ -111,16 +107,16 @@ test "a bad link is refused whole, and an unfinished chain is accepted" {
 }
 
 test "a refusal can be dismissed" {
-  tab = open_tab("/#nonsense")
+  tab = open_game(address: "/#nonsense")
   tab.click("Dismiss")
   expect tab.count(css("#refusal")) == 0 and reading(tab) == "FOX"
 }
 
 test "tabs share a link's start and its sent tile, and any of them can forget it" {
   set_time_limit(120s)
-  first = open_tab(link_to("..AFT"))
+  first = open_game(address: link_to("..AFT"))
   expect reading(first) == "AFT" and sent(first) == ""
-  second = open_tab(link_to(".FOX. .POX. .BOX. .BOXY"))
+  second = open_game(address: link_to(".FOX. .POX. .BOX. .BOXY"))
   expect reading(first) == "FOX" and sent(first).starts_with("4 words were sent to you.")
   expect first.is_visible("FOX 1 of 4")
     and first.is_visible("0 of 18 tiles have their longest chain")
@@ -133,7 +129,7 @@ test "tabs share a link's start and its sent tile, and any of them can forget it
 
 test "a link that's opened from far down the page brings its answer into view, on a phone too" {
   (address, answer) = each(("/#nonsense", "#refusal"), (link_to(beats), "#sent"))
-  tab = open_tab("/")
+  tab = open_game()
   tab.resize(360, 740)
   tab.focus("IF 1 of 11")
   expect tab.bounding_box(css("#tile")).y < 0.0

@@ -1,6 +1,6 @@
 import json
 import test_tabs { BrowserTab, css }
-import ./player { advice, link_to, open_silent_game, press_all, reading }
+import ./player { advice, count, link_to, open_silent_game, press_all, reading, typed }
 import ./progress { Progress }
 
 with test_tabs
@@ -9,9 +9,9 @@ test "a word that's typed is the one that's cut, even if it starts left of the c
   tab = open_silent_game()
   tab.click("AFT 1 of 5")
   press_all(tab, "c a r t enter")
-  expect reading(tab) == "CART" and tab.texts(css("#score h2")) == ["2 of 5 words"]
+  expect reading(tab) == "CART" and count(tab) == "2 of 5 words"
   press_all(tab, "h e a r t enter")
-  expect reading(tab) == "HEART" and tab.texts(css("#score h2")) == ["3 of 5 words"]
+  expect reading(tab) == "HEART" and count(tab) == "3 of 5 words"
   expect tab.is_visible("Next tile")
 }
 
@@ -33,7 +33,7 @@ test "one letter that makes a word is enough" {
 }
 
 test "a run that has slipped is shown, and cuts nothing until it's cleared" {
-  (tile, keys, typed, reason, word) = each(
+  (tile, keys, letters, reason, word) = each(
     ("AFT 1 of 5", "s h a r p", "SHARP", "P won't fit in space 5", "CART"),
     ("AFT 1 of 5", "x c a r t", "XCART", "The X didn't fit, so nothing can be cut.", "CART"),
     ("IF 1 of 11", "m a n y", "MANY", "Your letters ran past the last space, so nothing", "MAY"),
@@ -41,15 +41,15 @@ test "a run that has slipped is shown, and cuts nothing until it's cleared" {
   tab = open_silent_game()
   tab.click(tile)
   press_all(tab, "{keys} enter")
-  expect tab.texts(css("#run")) == ["Typed {typed} Can't be cut"] and tab.is_disabled("Cut")
+  expect typed(tab) == "Typed {letters} Can't be cut" and tab.is_disabled("Cut")
   expect advice(tab).starts_with(reason) and tab.stored(:unsent, "progress") is none
 
   tab.press("escape")
-  expect tab.count(css("#run")) == 0
+  expect typed(tab) == ""
   for letter in word.lower_ascii().chars { tab.press("{letter}") }
-  expect tab.texts(css("#run")) == ["Typed {word}"]
+  expect typed(tab) == "Typed {word}"
   tab.press("enter")
-  expect reading(tab) == word and tab.count(css("#run")) == 0
+  expect reading(tab) == word and typed(tab) == ""
 }
 
 test "a stray letter that left no pencil shows, and can be rubbed out" {
@@ -60,7 +60,7 @@ test "a stray letter that left no pencil shows, and can be rubbed out" {
   press_all(tab, "p k")
   expect tab.is_disabled("Cut")
   tab.press("backspace")
-  expect tab.texts(css("#run")) == ["Typed P"] and tab.is_enabled("Cut POX")
+  expect typed(tab) == "Typed P" and tab.is_enabled("Cut POX")
 }
 
 // The patterns that have been cut on a start, as they're saved.
@@ -123,7 +123,7 @@ test "a word that's typed straight after a hint is the one that's cut" {
   )
   tab = open_hinted(start)
   press_all(tab, keys)
-  expect tab.texts(css("#run")) == ["Typed {pattern.replace(".", "")}"]
+  expect typed(tab) == "Typed {pattern.replace(".", "")}"
   tab.press("enter")
   expect cut_on(tab, start) == [pattern] and tab.count(css("#readings .open")) == open_places
 }

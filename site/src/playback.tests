@@ -1,4 +1,4 @@
-import test_tabs { BrowserTab, open_tab, role, wait }
+import test_tabs { BrowserTab, role, wait }
 import ./player {
   cut_all, link_to, open_game, open_silent_game, press_all, reading, surface_at, watch, words,
 }
@@ -70,7 +70,6 @@ test "leaving a tile ends its replay" {
 fn hold_sent_twin_and_go_back(patterns: Str) -> BrowserTab {
   tab = open_game()
   tab.visit(link_to(".CAT. {patterns}"))
-  tab.set_frame_rate(5)
   cut_all(tab, ".BATH")
   tab.click("Try again")
   cut_all(tab, patterns)
@@ -124,9 +123,7 @@ test "a tile that can be pencilled shows its last word, whatever was viewed, hel
   moves: Moves,
 ) {
   set_time_limit(120s)
-  tab = open_tab(link_to(".FOX. .POX."))
-  tab.set_frame_rate(5)
-  tab.store(:local, "sound", "false")
+  tab = open_silent_game(address: link_to(".FOX. .POX."))
   save_fox(tab, 1)
   for move in moves + [Move.press(:back)] {
     match move {

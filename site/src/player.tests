@@ -1,26 +1,21 @@
 // What the page tests do and look at.
 import codec
-import test_tabs { BrowserTab, TabStorageArea, css, open_blank_tab, open_tab, wait }
+import test_tabs { BrowserTab, TabStorageArea, css, open_blank_tab, wait }
 
-// With few frames, an animation is quick to test.
-pub fn open_game() -> BrowserTab {
-  tab = open_tab("/")
+// Tabs share their storage, unless they name different browsers.
+pub fn open_game(address: Str = "/", browser: Str = "tab", zone: Str? = none) -> BrowserTab {
+  tab = open_blank_tab(browser: browser)
+  if zone is some(name) { tab.set_time_zone(name) }
+
+  // With few frames, an animation is quick to test. The rate outlasts a reload or a visit.
   tab.set_frame_rate(5)
+  tab.visit(address)
   tab
 }
 
 // Sound needs Chromium, so a test is quicker without it.
-pub fn open_silent_game() -> BrowserTab {
-  tab = open_game()
-  tab.click("Turn sound off")
-  tab
-}
-
-pub fn open_in(zone: Str) -> BrowserTab {
-  tab = open_blank_tab(browser: zone)
-  tab.set_time_zone(zone)
-  tab.visit("/")
-  tab.set_frame_rate(5)
+pub fn open_silent_game(address: Str = "/", browser: Str = "tab", zone: Str? = none) -> BrowserTab {
+  tab = open_game(address: address, browser: browser, zone: zone)
   tab.click("Turn sound off")
   tab
 }
@@ -80,6 +75,12 @@ pub fn all_saved(tab: BrowserTab) -> List<(Text, Text?)> {
 pub fn own_tiles(tab: BrowserTab) -> List<Text> { tab.texts(css("#own-shelf li")) }
 
 pub fn words(tab: BrowserTab) -> Text { tab.texts(css("#readings .word")).join(" ") }
+
+// Every row of the list of words, with those for words that are still to find or out of reach.
+pub fn rows(tab: BrowserTab) -> List<Text> { tab.texts(css("#readings li")) }
+
+// The letters of the run, as the tile shows them. It's empty if there's no run.
+pub fn typed(tab: BrowserTab) -> Text { tab.texts(css("#run")).join("") }
 
 pub fn advice(tab: BrowserTab) -> Text { tab.texts(css("#advice")).join("") }
 

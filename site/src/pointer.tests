@@ -1,5 +1,5 @@
-import test_tabs { BrowserTab, css, open_tab }
-import ./player { advice, reading, surface_at }
+import test_tabs { BrowserTab, css }
+import ./player { advice, open_game, reading, surface_at }
 
 with test_tabs
 
@@ -16,7 +16,7 @@ fn drag(tab: BrowserTab, points: [(F64, F64)]) {
 }
 
 test "dragging from dot to dot pencils in strokes" {
-  tab = open_tab("/")
+  tab = open_game()
   drag(tab, [(386.0, 218.0), (330.0, 310.0)])
   expect tab.is_enabled("Cut POX") and surface_at(tab, player.bowl_of_p) == :pencil
   drag(tab, [(330.0, 310.0), (386.0, 402.0), (274.0, 402.0)])
@@ -25,7 +25,7 @@ test "dragging from dot to dot pencils in strokes" {
 }
 
 test "a click pencils in a stroke, and another rubs it out, but a scratch stays" {
-  tab = open_tab("/")
+  tab = open_game()
   drag(tab, [player.foot_of_e])
   expect advice(tab) == "EOX isn't in the word list."
   drag(tab, [player.foot_of_e])
@@ -34,7 +34,7 @@ test "a click pencils in a stroke, and another rubs it out, but a scratch stays"
 }
 
 test "the first click on another space only moves the cursor" {
-  tab = open_tab("/")
+  tab = open_game()
   drag(tab, [(812.0, 218.0)])
   expect tab.name_of(css(".rack")) == "Letters for space 5" and tab.is_disabled("Rub out")
   drag(tab, [(812.0, 218.0)])
@@ -42,7 +42,7 @@ test "the first click on another space only moves the cursor" {
 }
 
 test "on a phone, an interrupted touch and a second finger draw nothing, and a swipe does" {
-  tab = open_tab("/")
+  tab = open_game()
   tab.resize(390, 800)
   (tile, unit) = (css("#tile"), scale(tab))
   tab.finger_down(tile, 358.0 * unit, 264.0 * unit)
@@ -61,14 +61,14 @@ test "on a phone, an interrupted touch and a second finger draw nothing, and a s
 }
 
 test "a D whose bow sags is pencilled without the diagonal beside it" {
-  tab = open_tab("/")
+  tab = open_game()
   drag(tab, [(784.0, 218.0), (784.0, 402.0), (896.0, 310.0)])
   drag(tab, [(780.0, 225.0), (853.0, 284.0), (896.0, 317.0)])
   expect advice(tab) == "FOXD isn't in the word list."
 }
 
 test "pencil that's rubbed out during a drag doesn't come back" {
-  tab = open_tab("/")
+  tab = open_game()
   (tile, unit) = (css("#tile"), scale(tab))
   tab.point_at(tile, 386.0 * unit, 218.0 * unit)
   tab.pointer_down()

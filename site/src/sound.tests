@@ -1,7 +1,8 @@
-import test_tabs { open_tab }
+import test_tabs
+import ./player { open_game }
 
 test "the choice of silence is remembered" with test_tabs {
-  tab = open_tab("/")
+  tab = open_game()
   tab.click("Turn sound off")
   tab.reload()
   tab.click("Turn sound on")

@@ -1,10 +1,10 @@
-import test_tabs { BrowserTab, css, open_tab }
-import ./player { advice, all_saved, cut_all, open_silent_game, press_all, reading }
+import test_tabs { BrowserTab, css }
+import ./player { all_saved, count, cut_all, open_game, open_silent_game, press_all, reading }
 
 with test_tabs
 
 test "reloading doesn't take a scratch back" {
-  tab = open_tab("/")
+  tab = open_game()
   cut_all(tab, ".POX.")
   tab.reload()
   expect reading(tab) == "POX"
@@ -12,7 +12,7 @@ test "reloading doesn't take a scratch back" {
 
 test "two tabs cut the same tile, and a sketch for a word that has gone is dropped" {
   set_time_limit(120s)
-  (first, second) = (open_tab("/"), open_tab("/"))
+  (first, second) = (open_game(), open_game())
   press_all(second, "f o x y")
   cut_all(first, ".POX.")
   expect reading(second) == "POX" and second.is_disabled("Rub out")
@@ -21,7 +21,7 @@ test "two tabs cut the same tile, and a sketch for a word that has gone is dropp
 }
 
 test "the game goes on when storage is unreadable or full" {
-  tab = open_tab("/")
+  tab = open_game()
   tab.store(each(:unsent, :local), "progress", "not JSON")
   tab.reload()
   tab.set_storage_full(true)
@@ -30,7 +30,7 @@ test "the game goes on when storage is unreadable or full" {
 }
 
 test "tiles that were saved on an earlier visit are still read, and outlast the next save" {
-  tab = open_tab("/")
+  tab = open_game()
   tab.store(
     each(:unsent, :local),
     "progress",
@@ -44,14 +44,14 @@ test "tiles that were saved on an earlier visit are still read, and outlast the 
 }
 
 test "any start that a word can follow may be the chosen one, and FOX stands in for the rest" {
-  (start, word, count) = each(
+  (start, word, word_count) = each(
     ("..I..", "I", "1 of 12 words"),
     ("HEART", "FOX", "1 of 4 words"),
     ("QZX..", "FOX", "1 of 4 words"),
   )
-  tab = open_tab("/")
+  tab = open_game()
   tab.store(:local, "chosen", "\"{start}\"")
-  expect reading(tab) == word and tab.texts(css("#score h2")) == [count]
+  expect reading(tab) == word and count(tab) == word_count
 }
 
 fn says_unreadable(tab: BrowserTab) -> Bool {
@@ -60,7 +60,7 @@ fn says_unreadable(tab: BrowserTab) -> Bool {
 
 test "the page says that saved tiles couldn't be read, until the next are saved" {
   set_time_limit(120s)
-  tab = open_tab("/")
+  tab = open_game()
   expect not says_unreadable(tab)
   cut_all(tab, ".POX.")
   whole = tab.stored(:unsent, "progress") else panic("POX was saved")

@@ -1,6 +1,6 @@
 import clock { FakeClock }
 import test_tabs { BrowserTab, css, wait }
-import ./player { open_in, open_silent_game, pick_start, reading }
+import ./player { open_silent_game, pick_start, reading }
 
 with test_tabs
 
@@ -12,7 +12,7 @@ const new_york_night = 1_803_961_800_000
 test "the page says when the start on the bench is today's, until the local midnight"
     with Clock = FakeClock { ms: new_york_night } {
   set_time_limit(120s)
-  tab = open_in("America/New_York")
+  tab = open_silent_game(zone: "America/New_York")
   expect reading(tab) == "FOX" and not says_today(tab)
   pick_start(tab, "..RIM")
   expect reading(tab) == "RIM" and not says_today(tab)
@@ -33,7 +33,7 @@ test "the page says when the start on the bench is today's, until the local midn
 test "tomorrow's start becomes today's at midnight, and still is after a reload"
     with Clock = FakeClock { ms: new_york_night } {
   set_time_limit(120s)
-  tab = open_in("America/New_York")
+  tab = open_silent_game(zone: "America/New_York")
   tomorrow = Date.parse("2027-03-02") else panic("that's a date")
   tab.store(:local, "chosen", "\"{daily.start_on(tomorrow)}\"")
   expect reading(tab) == "PILL" and not says_today(tab)

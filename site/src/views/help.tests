@@ -1,9 +1,10 @@
-import test_tabs { css, open_tab, role }
+import test_tabs { css, role }
+import ../player { open_game }
 
 with test_tabs
 
 test "the help charts the letters, and keeps its keys from the tile" {
-  tab = open_tab("/")
+  tab = open_game()
   tab.press("p")
   tab.click("How to play")
   expect tab.name_of(css("#changes li:nth-child(3)")) == "F can become A, B, E, P, R"

@@ -1,6 +1,6 @@
 import clock { FakeClock }
 import test_tabs { wait }
-import ../player { count, cut_all, open_in, own_tiles, reading }
+import ../player { count, cut_all, open_silent_game, own_tiles, reading }
 
 with test_tabs
 
@@ -10,14 +10,14 @@ const tokyo_morning = 1_803_828_600_000
 test "today's tile goes by the local date, and midnight changes only the button"
     with Clock = FakeClock { ms: tokyo_morning } {
   set_time_limit(120s)
-  tokyo = open_in("Asia/Tokyo")
+  tokyo = open_silent_game(zone: "Asia/Tokyo")
   tokyo.click("Today's tile")
   expect tokyo.stored(:local, "chosen") == `".RIM."` and count(tokyo) == "1 of 5 words"
   tokyo.close()
 
   // Then it's 23:30 on 1 March in New York, and 2 March in UTC.
   wait(37h)
-  new_york = open_in("America/New_York")
+  new_york = open_silent_game(browser: "new york", zone: "America/New_York")
   new_york.click("Today's tile")
   expect new_york.stored(:local, "chosen") == `".RIM."`
   cut_all(new_york, "PRIM.")

@@ -1,12 +1,12 @@
-import test_tabs { BrowserTab, becomes_true, css, open_tab, wait }
+import test_tabs { BrowserTab, becomes_true, css, wait }
 import ../player {
-  advice, all_saved, cut_all, open_game, open_silent_game, press_all, reading, watch, words,
+  advice, all_saved, count, cut_all, open_game, open_silent_game, press_all, reading, watch, words,
 }
 
 with test_tabs
 
 test "the count and the target are just above the tile on a phone, and beside it on a laptop" {
-  tab = open_tab("/")
+  tab = open_game()
   expect tab.texts(css("#score > *")) == ["1 of 4 words", "The longest chain from FOX has 4."]
   tab.resize(360, 740)
   var score = tab.bounding_box(css("#score")), tile = tab.bounding_box(css("#tile"))
@@ -35,7 +35,6 @@ test "a best tile can be replayed, held and saved after a fresh start, and then 
   tab.click("Start a fresh tile")
   cut_all(tab, ".POX.")
   tab.reload()
-  tab.set_frame_rate(5)
   before = all_saved(tab)
 
   tab.click("View best tile")
@@ -55,7 +54,7 @@ test "a best tile can be replayed, held and saved after a fresh start, and then 
   tab.focus(css("#tile"))
   press_all(tab, "b o x enter")
   tab.click("Back to the tile in play")
-  expect reading(tab) == "POX" and tab.texts(css("#score h2")) == ["2 of 4 words"]
+  expect reading(tab) == "POX" and count(tab) == "2 of 4 words"
   expect tab.is_disabled("Rub out") and all_saved(tab) == before
 }
 

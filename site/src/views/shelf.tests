@@ -1,16 +1,17 @@
 import json
-import test_tabs { css, open_tab, wait }
+import test_tabs { css, wait }
 import ../lexicon
 import ../progress { Progress }
 import ../player {
-  count, cut_all, open_silent_game, own_tiles, pick_start, press_all, reading, surface_at,
+  count, cut_all, open_game, open_silent_game, own_tiles, pick_start, press_all, reading,
+  surface_at,
 }
 
 with test_tabs
 
 test "each tile keeps its own scratches, and the chosen one is remembered" {
   set_time_limit(120s)
-  tab = open_tab("/")
+  tab = open_game()
   cut_all(tab, ".POX.")
   tab.press("b")
   tab.click("AFT 1 of 5")
@@ -24,7 +25,7 @@ test "each tile keeps its own scratches, and the chosen one is remembered" {
 }
 
 test "holding Enter on the shelf doesn't cut the word that's in pencil" {
-  tab = open_tab("/")
+  tab = open_game()
   tab.press("p")
   tab.focus("FOX 1 of 4")
   tab.key_down("enter")
@@ -34,7 +35,7 @@ test "holding Enter on the shelf doesn't cut the word that's in pencil" {
 }
 
 test "a tile's picture on the shelf has its scratches" {
-  tab = open_tab("/")
+  tab = open_game()
   thumbnail = "#shelf li:first-child canvas"
   expect surface_at(tab, player.bowl_of_p, canvas: thumbnail) == :slip
   cut_all(tab, ".POX.")
@@ -42,7 +43,7 @@ test "a tile's picture on the shelf has its scratches" {
 }
 
 test "an unfinished tile is only scrapped after asking" {
-  tab = open_tab("/")
+  tab = open_game()
   expect tab.is_disabled("Start a fresh tile")
   cut_all(tab, ".POX.")
   tab.click("Start a fresh tile")
@@ -54,7 +55,7 @@ test "an unfinished tile is only scrapped after asking" {
 }
 
 test "the shelf keeps the best finished tile through a worse try" {
-  tab = open_tab("/")
+  tab = open_game()
   cut_all(tab, "EPOXY")
   expect tab.is_visible("0 of 18 tiles have their longest chain")
   for attempt in [".POX. .BOX. .BOXY", "PROXY"] {
@@ -66,16 +67,16 @@ test "the shelf keeps the best finished tile through a worse try" {
 
 test "the last tile can be played to its target, and the first comes after it" {
   set_time_limit(120s)
-  tab = open_tab("/")
+  tab = open_game()
   tab.click("IF 1 of 11")
   cut_all(tab, ".LIP. .LAP. .CAP. .CAR. .EAR. FEAR. PEAR. REAR. BEAR. BEARD")
-  expect tab.texts(css("#score h2")) == ["11 of 11 words"]
+  expect count(tab) == "11 of 11 words"
   tab.click("Next tile")
   expect reading(tab) == "FOX"
 }
 
 test "a double click on the last cut doesn't skip to the next tile" {
-  tab = open_tab("/")
+  tab = open_game()
   press_all(tab, "b o x y")
   tab.double_click("Cut BOXY")
   expect reading(tab) == "BOXY"
@@ -83,7 +84,7 @@ test "a double click on the last cut doesn't skip to the next tile" {
 
 test "the tile that's scrapped is the one that was asked about, whatever another tab chooses" {
   set_time_limit(120s)
-  (first, second) = (open_tab("/"), open_tab("/"))
+  (first, second) = (open_game(), open_game())
   cut_all(first, ".POX.")
   first.click("Start a fresh tile")
   second.click("AFT 1 of 5")
@@ -94,7 +95,7 @@ test "the tile that's scrapped is the one that was asked about, whatever another
 
 test "agreeing to scrap a tile doesn't scrap words that another tab has cut since" {
   set_time_limit(120s)
-  (first, second) = (open_tab("/"), open_tab("/"))
+  (first, second) = (open_game(), open_game())
   cut_all(first, ".POX.")
   first.click("Start a fresh tile")
   cut_all(second, ".BOX.")
@@ -103,7 +104,7 @@ test "agreeing to scrap a tile doesn't scrap words that another tab has cut sinc
 }
 
 test "a tab that still shows a finished tile doesn't scrap the one that has taken its place" {
-  tab = open_tab("/")
+  tab = open_game()
   cut_all(tab, "EPOXY")
   newer = `{"working":{".FOX.":[".POX.",".BOX."]},"best":{".FOX.":["EPOXY"]}}`
   tab.store(:unsent, "progress", newer, is_heard: false)

@@ -1,5 +1,5 @@
 import test_tabs { css, role }
-import ../player { cut_all, open_silent_game, press_all, reading }
+import ../player { cut_all, open_silent_game, press_all, reading, words }
 
 with test_tabs
 
@@ -11,7 +11,7 @@ test "after falling short, the main button starts a fresh tile without asking" {
   tab.click("Try again")
   expect reading(tab) == "IF" and tab.count(role(:dialog)) == 0
   tab.click("View best tile")
-  expect tab.texts(css("#readings .word")) == ["IF", "SWIFT", "SWEPT"]
+  expect words(tab) == "IF SWIFT SWEPT"
 }
 
 test "after a longest chain, the main button is for the next tile" {
@@ -26,5 +26,5 @@ test "a double click on a cut that falls short doesn't scrap the tile" {
   tab.resize(width, height)
   press_all(tab, "e p o x y")
   tab.double_click("Cut EPOXY")
-  expect tab.is_visible("Try again") and tab.texts(css("#readings .word")) == ["FOX", "EPOXY"]
+  expect tab.is_visible("Try again") and words(tab) == "FOX EPOXY"
 }
