@@ -2,7 +2,7 @@
 import test_tabs { BrowserTab, css, role, wait }
 import ./player {
   advice, all_saved, count, cut_all, link_to, open_game, open_silent_game, own_tiles, pick_start,
-  press_all, reading, rows, share, surface_at, watch, words,
+  press_all, reading, rows, save_tiles, share, surface_at, watch, words,
 }
 
 with test_tabs
@@ -21,11 +21,10 @@ fn open_dart() -> BrowserTab {
   tab
 }
 
-// The best FOX has all four words, and the one in play has these.
-fn view_best_fox(working: Str) -> BrowserTab {
+// FOX's best tile has its longest chain, and the one in play has these patterns.
+fn view_best_fox(in_play: Str) -> BrowserTab {
   tab = open_silent_game()
-  best = `"best":{".FOX.":[".POX.",".BOX.",".BOXY"]}`
-  tab.store(:unsent, "progress", "\{\"working\":\{\".FOX.\":[{working}]},{best}}")
+  save_tiles(tab, in_play, best: player.longest_fox)
   tab.click("View best tile")
   tab
 }
@@ -150,9 +149,9 @@ test "trying again keeps my shelf's order, and a link then has just the start" {
 
 test "from the best tile, unfinished words are only scrapped after asking" {
   set_time_limit(120s)
-  (working, word, kept) =
-    each((`".FOXY"`, "BOX", "FOX POX BOX"), (`".POX.",".BOX."`, "POX", "FOX POX"))
-  tab = view_best_fox(working)
+  (in_play, word, kept) =
+    each((".FOX. .FOXY", "BOX", "FOX POX BOX"), (".FOX. .POX. .BOX.", "POX", "FOX POX"))
+  tab = view_best_fox(in_play)
   before = all_saved(tab)
   hold_and_try_again(tab, word)
   expect tab.has_text(role(:dialog), "Scrap the tile in play?")
@@ -168,7 +167,7 @@ test "from the best tile, unfinished words are only scrapped after asking" {
 
 test "nothing is asked if the tile in play is finished, or would lose no word" {
   set_time_limit(120s)
-  tab = view_best_fox(each(`"EPOXY"`, `".POX."`, `".POX.",".BOX."`))
+  tab = view_best_fox(each(".FOX. EPOXY", ".FOX. .POX.", ".FOX. .POX. .BOX."))
   hold_and_try_again(tab, "BOX")
   expect tab.count(role(:dialog)) == 0 and words(tab) == "FOX POX BOX" and tab.is_visible("Hint")
 }
@@ -187,7 +186,7 @@ test "a sent tile can't be tried again from" {
 
 test "agreeing to try again doesn't scrap a word that another tab has cut since" {
   set_time_limit(120s)
-  (first, second) = (view_best_fox(`".FOXY"`), open_game())
+  (first, second) = (view_best_fox(".FOX. .FOXY"), open_game())
   hold_and_try_again(first, "BOX")
   cut_all(second, ".BOXY")
   first.click("Scrap it")
@@ -196,7 +195,7 @@ test "agreeing to try again doesn't scrap a word that another tab has cut since"
 
 test "the tile that's tried again is the one that was asked about, whatever another tab chooses" {
   set_time_limit(120s)
-  (first, second) = (view_best_fox(`".FOXY"`), open_game())
+  (first, second) = (view_best_fox(".FOX. .FOXY"), open_game())
   hold_and_try_again(first, "BOX")
   second.click("AFT 1 of 5")
   first.click("Scrap it")
@@ -218,8 +217,7 @@ test "far down a long chain, the button moves no row, and brings the new tile in
   set_time_limit(120s)
   (width, height) = each((320, 568), (360, 740), (1366, 660))
   tab = open_silent_game()
-  chain = `[".LIP.",".LAP.",".CAP.",".CAR.",".EAR.","FEAR.","PEAR.","REAR.","BEAR.","BEARD"]`
-  tab.store(:unsent, "progress", "\{\"working\":\{\"..IF.\":{chain}}}")
+  save_tiles(tab, "..IF. .LIP. .LAP. .CAP. .CAR. .EAR. FEAR. PEAR. REAR. BEAR. BEARD")
   tab.click("IF 11 of 11")
   tab.resize(width, height)
   tab.focus("BEAR")

@@ -1,7 +1,7 @@
 import test_tabs { BrowserTab, css, wait }
 import ./player {
   advice, all_saved, count, link_to, open_game, open_silent_game, own_tiles, pick_start, press_all,
-  reading, rows, share, surface_at, watch,
+  reading, rows, save_tiles, saved_text, share, surface_at, watch,
 }
 
 with test_tabs
@@ -13,11 +13,7 @@ fn sent(tab: BrowserTab) -> Text { tab.texts(css("#sent p")).join("") }
 test "a friend sees the words that were sent only after finishing a tile, and they never count" {
   set_time_limit(180s)
   sender = open_silent_game()
-  sender.store(
-    :unsent,
-    "progress",
-    `{"working":{".CAT.":[".CATS",".EATS","FEATS","PEATS","BEATS"]}}`,
-  )
+  save_tiles(sender, beats)
   sender.click("·CAT· 6 of 6")
   address = share(sender)
   sender.close()
@@ -50,8 +46,8 @@ test "a friend sees the words that were sent only after finishing a tile, and th
 test "an unfinished sent tile is unfired and can't be worked, and a new link ends the viewing" {
   set_time_limit(120s)
   tab = open_silent_game()
-  progress = `{"working":{".FOX.":[".FOXY"]},"best":{".FOX.":["EPOXY"]}}`
-  tab.store(:unsent, "progress", progress)
+  save_tiles(tab, ".FOX. .FOXY", best: ".FOX. EPOXY")
+  before = saved_text(tab)
   tab.visit(link_to(".FOX. .POX."))
   tab.click("View best tile")
   tab.click("View sent tile")
@@ -59,7 +55,7 @@ test "an unfinished sent tile is unfired and can't be worked, and a new link end
   wait(5s)
   expect rows(tab) == ["FOX", "POX"] and tab.is_disabled("Start a fresh tile")
   expect surface_at(tab, player.blade_of_leaf) == :slip and tab.count(css(".rack")) == 0
-  expect share(tab) == link_to(".FOX.") and tab.stored(:unsent, "progress") == progress
+  expect share(tab) == link_to(".FOX.") and saved_text(tab) == before
 
   _ = open_game(address: link_to(".FOX. .BOX. .BOXY"))
   expect reading(tab) == "FOXY" and tab.is_visible("View sent tile") and tab.is_disabled("Rub out")
@@ -68,8 +64,8 @@ test "an unfinished sent tile is unfired and can't be worked, and a new link end
 test "a link leaves my tile as it was, and is forgotten once I choose another start" {
   set_time_limit(120s)
   tab = open_silent_game()
-  progress = `{"working":{".CAT.":[".CATS"]},"best":{}}`
-  tab.store(:unsent, "progress", progress)
+  save_tiles(tab, ".CAT. .CATS")
+  before = saved_text(tab)
   tab.visit(link_to(beats))
   expect reading(tab) == "CATS" and count(tab) == "2 of 6 words"
   expect sent(tab).starts_with("6 words were sent to you.")
@@ -81,7 +77,7 @@ test "a link leaves my tile as it was, and is forgotten once I choose another st
   tab.reload()
   expect reading(tab) == "OW" and sent(tab) == ""
   pick_start(tab, ".CAT.")
-  expect reading(tab) == "CATS" and sent(tab) == "" and tab.stored(:unsent, "progress") == progress
+  expect reading(tab) == "CATS" and sent(tab) == "" and saved_text(tab) == before
 }
 
 test "a bad link is refused whole, and an unfinished chain is accepted" {

@@ -1,7 +1,7 @@
-import json
 import test_tabs { BrowserTab, css }
-import ./player { advice, count, link_to, open_silent_game, press_all, reading, typed }
-import ./progress { Progress }
+import ./player {
+  advice, count, cut_on, link_to, open_silent_game, press_all, reading, saved_text, typed,
+}
 
 with test_tabs
 
@@ -42,7 +42,7 @@ test "a run that has slipped is shown, and cuts nothing until it's cleared" {
   tab.click(tile)
   press_all(tab, "{keys} enter")
   expect typed(tab) == "Typed {letters} Can't be cut" and tab.is_disabled("Cut")
-  expect advice(tab).starts_with(reason) and tab.stored(:unsent, "progress") is none
+  expect advice(tab).starts_with(reason) and saved_text(tab) is none
 
   tab.press("escape")
   expect typed(tab) == ""
@@ -61,12 +61,6 @@ test "a stray letter that left no pencil shows, and can be rubbed out" {
   expect tab.is_disabled("Cut")
   tab.press("backspace")
   expect typed(tab) == "Typed P" and tab.is_enabled("Cut POX")
-}
-
-// The patterns that have been cut on a start, as they're saved.
-fn cut_on(tab: BrowserTab, start: Str) -> List<Text> {
-  progress = json.decode<Progress>(tab.stored(:unsent, "progress") else return [])
-  progress.working.get(start) else []
 }
 
 test "a typed word is cut in the place where its run put it" {

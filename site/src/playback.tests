@@ -1,6 +1,7 @@
 import test_tabs { BrowserTab, role, wait }
 import ./player {
-  cut_all, link_to, open_game, open_silent_game, press_all, reading, surface_at, watch, words,
+  cut_all, link_to, open_game, open_silent_game, press_all, reading, save_tiles, surface_at, watch,
+  words,
 }
 
 with test_tabs
@@ -108,23 +109,22 @@ table Button | label: Str {
   back       | "Back to the tile in play"
 }
 
-type CutCount = Int where 0 <= it <= 2
-type Move = press(Button) | pause | play_in_another_tab(CutCount)
-type Moves = List<Move> where it.size <= 12
-
-// The best tile is FOX, POX and BOX, and the one in play has some or all of those.
-fn save_fox(tab: BrowserTab, cut_count: CutCount) {
-  working = [`".POX."`, `".BOX."`][..cut_count].join(",")
-  best = `"best":{".FOX.":[".POX.",".BOX."]}`
-  tab.store(:unsent, "progress", "\{\"working\":\{\".FOX.\":[{working}]},{best}}")
+// What the tile in play may have. The best tile is the last of these.
+table Stage | patterns: Str {
+  fox       | ".FOX."
+  pox       | ".FOX. .POX."
+  box       | ".FOX. .POX. .BOX."
 }
+
+type Move = press(Button) | pause | play_in_another_tab(Stage)
+type Moves = List<Move> where it.size <= 12
 
 test "a tile that can be pencilled shows its last word, whatever was viewed, held or replayed" (
   moves: Moves,
 ) {
   set_time_limit(120s)
   tab = open_silent_game(address: link_to(".FOX. .POX."))
-  save_fox(tab, 1)
+  save_tiles(tab, Stage.pox.patterns, best: Stage.box.patterns)
   for move in moves + [Move.press(:back)] {
     match move {
       :press(button) => {
@@ -132,7 +132,7 @@ test "a tile that can be pencilled shows its last word, whatever was viewed, hel
         if tab.is_visible(target) { tab.press_in(target, "enter") }
       }
       :pause => wait(1s)
-      :play_in_another_tab(cut_count) => save_fox(tab, cut_count)
+      :play_in_another_tab(stage) => save_tiles(tab, stage.patterns, best: Stage.box.patterns)
     }
 
     if tab.is_visible("Hint") { expect words(tab).ends_with(reading(tab)) }
@@ -141,9 +141,9 @@ test "a tile that can be pencilled shows its last word, whatever was viewed, hel
 
 test "a best tile's replay ends when another tab makes it the one in play" {
   tab = open_silent_game()
-  save_fox(tab, 1)
+  save_tiles(tab, ".FOX. .POX.", best: ".FOX. .POX. .BOX.")
   tab.click("View best tile")
   expect reading(tab) == "FOX"
-  save_fox(tab, 2)
+  save_tiles(tab, ".FOX. .POX. .BOX.", best: ".FOX. .POX. .BOX.")
   expect reading(tab) == "BOX" and tab.is_visible("Hint")
 }

@@ -1,6 +1,11 @@
 // What the page tests do and look at.
 import codec
+import json
 import test_tabs { BrowserTab, TabStorageArea, css, open_blank_tab, wait }
+import ./progress { Progress }
+
+// FOX's longest chain.
+pub const longest_fox = ".FOX. .POX. .BOX. .BOXY"
 
 // Tabs share their storage, unless they name different browsers.
 pub fn open_game(address: Str = "/", browser: Str = "tab", zone: Str? = none) -> BrowserTab {
@@ -66,6 +71,37 @@ pub fn share(tab: BrowserTab) -> Text {
   "/#{copied.cut_text("/#").1 else ""}"
 }
 
+// Replaces all the saved tiles, as another tab would. Each tile is given as its patterns, from its
+// start on, as in ".FOX. .POX.".
+pub fn save_tiles(tab: BrowserTab, in_play: Str, best: Str = "", is_heard: Bool = true) {
+  save_progress(
+    tab,
+    Progress { working: by_start(in_play), best: by_start(best) },
+    is_heard: is_heard,
+  )
+}
+
+fn by_start(patterns: Str) -> Map<Text, List<Text>> {
+  chain = patterns.words().list().map(pattern => "{pattern}")
+  var tiles = Map<Text, List<Text>>()
+  if chain.first() is some(start) { tiles[start] = chain[1..] }
+  tiles
+}
+
+pub fn save_progress(tab: BrowserTab, progress: Progress, is_heard: Bool = true) {
+  tab.store(:unsent, "progress", json.encode(progress), is_heard: is_heard)
+}
+
+// The text that the tiles are saved as.
+pub fn saved_text(tab: BrowserTab) -> Text? { tab.stored(:unsent, "progress") }
+
+// The patterns that have been cut on a start, as they're saved.
+pub fn cut_on(tab: BrowserTab, start: Str) -> List<Text> {
+  progress = json.decode<Progress>(saved_text(tab) else return [])
+  progress.working.get(start) else []
+}
+
+// Every key that the page has in storage, with its text.
 pub fn all_saved(tab: BrowserTab) -> List<(Text, Text?)> {
   [TabStorageArea.local, :unsent].flat_map(
     area => tab.stored_keys(area).map(key => (key, tab.stored(area, key)))

@@ -1,5 +1,7 @@
 import test_tabs { BrowserTab, css }
-import ./player { all_saved, count, cut_all, open_game, open_silent_game, press_all, reading }
+import ./player {
+  all_saved, count, cut_all, open_game, open_silent_game, press_all, reading, saved_text,
+}
 
 with test_tabs
 
@@ -63,7 +65,7 @@ test "the page says that saved tiles couldn't be read, until the next are saved"
   tab = open_game()
   expect not says_unreadable(tab)
   cut_all(tab, ".POX.")
-  whole = tab.stored(:unsent, "progress") else panic("POX was saved")
+  whole = saved_text(tab) else panic("POX was saved")
   damaged = whole[..whole.size - 5]
   tab.store(:unsent, "progress", damaged, is_heard: false)
   tab.reload()
@@ -115,5 +117,5 @@ test "that message is near the top, outlasts a save that fails, and can be dismi
   expect tab.bounding_box(css(".alert")).y < tab.bounding_box(css("#score")).y
 
   tab.click(css(".alert button"))
-  expect not says_unreadable(tab) and tab.stored(:unsent, "progress") == "not JSON"
+  expect not says_unreadable(tab) and saved_text(tab) == "not JSON"
 }

@@ -1,6 +1,6 @@
 import clock { FakeClock }
 import test_tabs { BrowserTab, css, wait }
-import ./player { open_silent_game, pick_start, reading }
+import ./player { open_silent_game, pick_start, reading, save_tiles }
 
 with test_tabs
 
@@ -57,7 +57,7 @@ test "a tab that was hidden overnight catches up as soon as it's shown" {
 test "saying so leaves room for the rack on a phone, even beside the offer of a best tile" {
   set_time_limit(120s)
   tab = open_silent_game()
-  tab.store(:unsent, "progress", `{"working":{".RIM.":[]},"best":{".RIM.":["PRIM."]}}`)
+  save_tiles(tab, ".RIM.", best: ".RIM. PRIM.")
   tab.click("Today's tile")
   tab.resize(360, 740)
   rack = tab.bounding_box(css(".rack"))

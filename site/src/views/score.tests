@@ -1,6 +1,7 @@
-import test_tabs { BrowserTab, becomes_true, css, wait }
+import test_tabs { becomes_true, css, wait }
 import ../player {
-  advice, all_saved, count, cut_all, open_game, open_silent_game, press_all, reading, watch, words,
+  advice, all_saved, count, cut_all, open_game, open_silent_game, press_all, reading, save_tiles,
+  saved_text, watch, words,
 }
 
 with test_tabs
@@ -16,15 +17,6 @@ test "the count and the target are just above the tile on a phone, and beside it
   score = tab.bounding_box(css("#score"))
   tile = tab.bounding_box(css("#tile"))
   expect score.y == tile.y and score.x > tile.x + tile.width
-}
-
-// The best FOX has all four words, and the one in play has been cut to POX.
-const saved_fox = `{"working":{".FOX.":[".POX."]},"best":{".FOX.":[".POX.",".BOX.",".BOXY"]}}`
-
-fn open_saved(progress: Str) -> BrowserTab {
-  tab = open_silent_game()
-  tab.store(:unsent, "progress", progress)
-  tab
 }
 
 test "a best tile can be replayed, held and saved after a fresh start, and then POX comes back" {
@@ -59,26 +51,27 @@ test "a best tile can be replayed, held and saved after a fresh start, and then 
 }
 
 test "nothing is pencilled, cut or scrapped while viewing, even if a new word can follow the best" {
-  (progress, best) = each(
-    (saved_fox, "FOX POX BOX BOXY"),
-    (`{"working":{".FOX.":[".POX."]},"best":{".FOX.":[".POX.",".BOX."]}}`, "FOX POX BOX"),
-  )
-  tab = open_saved(progress)
+  best = each(".FOX. .POX. .BOX. .BOXY", ".FOX. .POX. .BOX.")
+  tab = open_silent_game()
+  save_tiles(tab, ".FOX. .POX.", best: best)
+  before = saved_text(tab)
   press_all(tab, "b o x")
   tab.click("View best tile")
   press_all(tab, "enter b o x y enter")
   for _ in 0..2 { tab.click(css("#tile")) }
-  expect words(tab) == best and tab.is_enabled("Replay") and tab.is_disabled("Start a fresh tile")
+  expect words(tab) == best.replace(".", "")
+  expect tab.is_enabled("Replay") and tab.is_disabled("Start a fresh tile")
   expect not tab.is_visible("Hint") and not tab.is_visible("Try again")
   expect tab.count(css(".rack")) == 0
 
   tab.click("Back to the tile in play")
-  expect words(tab) == "FOX POX" and tab.stored(:unsent, "progress") == progress
+  expect words(tab) == "FOX POX" and saved_text(tab) == before
   expect tab.is_visible("Hint") and tab.count(css(".rack")) == 1
 }
 
 test "a drag that began before the viewing pencils nothing" {
-  tab = open_saved(saved_fox)
+  tab = open_silent_game()
+  save_tiles(tab, ".FOX. .POX.", best: player.longest_fox)
   unit = tab.bounding_box(css("#tile")).width / 1000.0
   tab.point_at(css("#tile"), 330.0 * unit, 310.0 * unit)
   tab.pointer_down()
@@ -91,7 +84,8 @@ test "a drag that began before the viewing pencils nothing" {
 
 test "the best tile is offered beside a shorter one that's finished, and only for its own start" {
   set_time_limit(120s)
-  tab = open_saved(saved_fox)
+  tab = open_silent_game()
+  save_tiles(tab, ".FOX. .POX.", best: player.longest_fox)
   cut_all(tab, "EPOXY")
   tab.click("View best tile")
   expect words(tab) == "FOX POX BOX BOXY"
@@ -103,7 +97,8 @@ test "the best tile is offered beside a shorter one that's finished, and only fo
 
 test "another tab plays on during a viewing, which ends if its tile becomes the best" {
   set_time_limit(120s)
-  (viewer, other) = (open_saved(saved_fox), open_game())
+  (viewer, other) = (open_silent_game(), open_game())
+  save_tiles(viewer, ".FOX. .POX.", best: player.longest_fox)
   viewer.click("View best tile")
   cut_all(other, ".BOX.")
   expect words(viewer) == "FOX POX BOX BOXY" and viewer.is_visible("Your best tile")
@@ -118,7 +113,8 @@ test "another tab plays on during a viewing, which ends if its tile becomes the 
 }
 
 test "the offer of a best tile leaves room for the rack on a phone" {
-  tab = open_saved(saved_fox)
+  tab = open_silent_game()
+  save_tiles(tab, ".FOX. .POX.", best: player.longest_fox)
   tab.resize(360, 740)
   (offer, rack) = (tab.bounding_box("View best tile"), tab.bounding_box(css(".rack")))
   expect offer.y < tab.bounding_box(css("#tile")).y and rack.y + rack.height <= 740.0

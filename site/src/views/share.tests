@@ -1,5 +1,5 @@
 import test_tabs
-import ../player { cut_all, link_to, open_silent_game, share }
+import ../player { cut_all, link_to, open_silent_game, save_tiles, share }
 
 with test_tabs
 
@@ -21,6 +21,6 @@ test "a link has the chain only if the tile that's showing is finished, or is th
 
 test "a best tile that a new word can follow is still shared whole" {
   tab = open_silent_game()
-  tab.store(:unsent, "progress", `{"working":{".FOX.":[".POX."]},"best":{".FOX.":[".POX."]}}`)
+  save_tiles(tab, ".FOX. .POX.", best: ".FOX. .POX.")
   expect share(tab) == link_to(".FOX. .POX.")
 }

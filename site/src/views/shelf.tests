@@ -1,10 +1,9 @@
-import json
 import test_tabs { css, wait }
 import ../lexicon
 import ../progress { Progress }
 import ../player {
   count, cut_all, open_game, open_silent_game, own_tiles, pick_start, press_all, reading,
-  surface_at,
+  save_progress, save_tiles, surface_at,
 }
 
 with test_tabs
@@ -106,8 +105,7 @@ test "agreeing to scrap a tile doesn't scrap words that another tab has cut sinc
 test "a tab that still shows a finished tile doesn't scrap the one that has taken its place" {
   tab = open_game()
   cut_all(tab, "EPOXY")
-  newer = `{"working":{".FOX.":[".POX.",".BOX."]},"best":{".FOX.":["EPOXY"]}}`
-  tab.store(:unsent, "progress", newer, is_heard: false)
+  save_tiles(tab, ".FOX. .POX. .BOX.", best: ".FOX. EPOXY", is_heard: false)
   tab.click("Start a fresh tile")
   expect reading(tab) == "BOX"
   tab.reload()
@@ -133,11 +131,7 @@ test "a start of my own joins my shelf at its first cut, and doesn't count among
 
 test "from a start of my own, the next tile is the first that lacks its longest chain" {
   tab = open_silent_game()
-  tab.store(
-    :unsent,
-    "progress",
-    `{"best":{".FOX.":[".POX.",".BOX.",".BOXY"]},"working":{".CAT.":[".BATH"]}}`,
-  )
+  save_tiles(tab, ".CAT. .BATH", best: player.longest_fox)
   tab.click("·CAT· 2 of 6")
   tab.click("Next tile")
   expect reading(tab) == "AFT"
@@ -161,7 +155,7 @@ test "with 200 tiles of my own, few are drawn at once, and the oldest can still 
   }
 
   tab = open_silent_game()
-  tab.store(:unsent, "progress", json.encode(progress))
+  save_progress(tab, progress)
   tab.reload()
   press_all(tab, "p enter")
   expect reading(tab) == "POX" and tab.count(css("#own-shelf canvas")) <= 60
