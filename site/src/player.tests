@@ -1,7 +1,7 @@
 // What the page tests do and look at.
 import codec
 import json
-import test_tabs { BrowserTab, TabStorageArea, css, open_blank_tab, wait }
+import test_tabs { BrowserTab, TabStorageArea, TestColor, css, open_blank_tab, wait }
 import ./progress { Progress }
 
 // FOX's longest chain.
@@ -136,12 +136,27 @@ pub fn watch(tab: BrowserTab) -> Text {
   words.join(" ")
 }
 
+// Where a point of the tile is on a canvas, in the screen's pixels. The tile is 1,000 units wide.
+pub fn pixel_at(tab: BrowserTab, point: (F64, F64), canvas: Str = "#tile") -> (F64, F64) {
+  scale = tab.bounding_box(css(canvas)).width / 1000.0
+  (point.0 * scale, point.1 * scale)
+}
+
+pub fn point_at(tab: BrowserTab, point: (F64, F64)) {
+  (x, y) = pixel_at(tab, point)
+  tab.point_at(css("#tile"), x, y)
+}
+
+pub fn color_at(tab: BrowserTab, point: (F64, F64), canvas: Str) -> TestColor {
+  (x, y) = pixel_at(tab, point, canvas: canvas)
+  tab.color_at(css(canvas), x, y)
+}
+
 pub type Surface = slip | clay | pencil | warning | green_glaze
 
-// What the canvas shows at a point, which is given in thousandths of the tile's width.
+// What a canvas shows at a point of the tile.
 pub fn surface_at(tab: BrowserTab, point: (F64, F64), canvas: Str = "#tile") -> Surface {
-  scale = tab.bounding_box(css(canvas)).width / 1000.0
-  color = tab.color_at(css(canvas), point.0 * scale, point.1 * scale)
+  color = color_at(tab, point, canvas)
   if color.g > max(color.r, color.b) + 20 { return :green_glaze }
   if color.b > color.r + 30 { return :pencil }
   if color.g > 160 { return :slip }

@@ -1,18 +1,25 @@
 import test_tabs { BrowserTab, css }
-import ./player { advice, open_game, reading, surface_at }
+import ./player { advice, open_game, pixel_at, point_at, reading, surface_at }
 
 with test_tabs
 
-// How many of the screen's pixels there are to each of the tile's units.
-fn scale(tab: BrowserTab) -> F64 { tab.bounding_box(css("#tile")).width / 1000.0 }
-
 fn drag(tab: BrowserTab, points: [(F64, F64)]) {
-  for i, (x, y) in points {
-    tab.point_at(css("#tile"), x * scale(tab), y * scale(tab))
+  for i, point in points {
+    point_at(tab, point)
     if i == 0 { tab.pointer_down() }
   }
 
   tab.pointer_up()
+}
+
+fn finger_down(tab: BrowserTab, point: (F64, F64), finger: Int = 1) {
+  (x, y) = pixel_at(tab, point)
+  tab.finger_down(css("#tile"), x, y, finger: finger)
+}
+
+fn finger_move(tab: BrowserTab, point: (F64, F64), finger: Int = 1) {
+  (x, y) = pixel_at(tab, point)
+  tab.finger_move(css("#tile"), x, y, finger: finger)
 }
 
 test "dragging from dot to dot pencils in strokes" {
@@ -44,18 +51,17 @@ test "the first click on another space only moves the cursor" {
 test "on a phone, an interrupted touch and a second finger draw nothing, and a swipe does" {
   tab = open_game()
   tab.resize(390, 800)
-  (tile, unit) = (css("#tile"), scale(tab))
-  tab.finger_down(tile, 358.0 * unit, 264.0 * unit)
+  finger_down(tab, (358.0, 264.0))
   tab.cancel_touch()
-  tab.finger_down(tile, 386.0 * unit, 218.0 * unit)
-  tab.finger_down(tile, 330.0 * unit, 520.0 * unit, finger: 2)
-  tab.finger_move(tile, 330.0 * unit, 570.0 * unit, finger: 2)
+  finger_down(tab, (386.0, 218.0))
+  finger_down(tab, (330.0, 520.0), finger: 2)
+  finger_move(tab, (330.0, 570.0), finger: 2)
   tab.finger_up()
   tab.finger_up(finger: 2)
   expect tab.is_disabled("Rub out")
 
-  tab.finger_down(tile, 386.0 * unit, 218.0 * unit)
-  tab.finger_move(tile, 330.0 * unit, 310.0 * unit)
+  finger_down(tab, (386.0, 218.0))
+  finger_move(tab, (330.0, 310.0))
   tab.finger_up()
   expect tab.is_enabled("Cut POX")
 }
@@ -69,13 +75,12 @@ test "a D whose bow sags is pencilled without the diagonal beside it" {
 
 test "pencil that's rubbed out during a drag doesn't come back" {
   tab = open_game()
-  (tile, unit) = (css("#tile"), scale(tab))
-  tab.point_at(tile, 386.0 * unit, 218.0 * unit)
+  point_at(tab, (386.0, 218.0))
   tab.pointer_down()
-  tab.point_at(tile, 330.0 * unit, 310.0 * unit)
+  point_at(tab, (330.0, 310.0))
   expect tab.is_enabled("Cut POX")
   tab.press("escape")
-  tab.point_at(tile, 330.0 * unit, 330.0 * unit)
+  point_at(tab, (330.0, 330.0))
   tab.pointer_up()
   expect tab.is_disabled("Rub out")
 }

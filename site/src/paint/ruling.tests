@@ -1,13 +1,10 @@
-import test_tabs { BrowserTab, css }
-import ../player { cut_all, open_silent_game }
+import test_tabs { BrowserTab }
+import ../player { color_at, cut_all, open_silent_game }
 
 with test_tabs
 
 // How light a canvas is at a height that no stroke of these words crosses. `x` is in tile units.
-fn lightness(tab: BrowserTab, canvas: Str, x: F64) -> Int {
-  scale = tab.bounding_box(css(canvas)).width / 1000.0
-  tab.color_at(css(canvas), x * scale, 420.0 * scale).g
-}
+fn lightness(tab: BrowserTab, canvas: Str, x: F64) -> Int { color_at(tab, (x, 420.0), canvas).g }
 
 test "a finished tile and a shelved one have five faint spaces, and the word's are shaded" {
   tab = open_silent_game()

@@ -1,7 +1,7 @@
 import test_tabs { becomes_true, css, wait }
 import ../player {
-  advice, all_saved, count, cut_all, open_game, open_silent_game, press_all, reading, save_tiles,
-  saved_text, watch, words,
+  advice, all_saved, count, cut_all, open_game, open_silent_game, point_at, press_all, reading,
+  save_tiles, saved_text, watch, words,
 }
 
 with test_tabs
@@ -72,11 +72,10 @@ test "nothing is pencilled, cut or scrapped while viewing, even if a new word ca
 test "a drag that began before the viewing pencils nothing" {
   tab = open_silent_game()
   save_tiles(tab, ".FOX. .POX.", best: player.longest_fox)
-  unit = tab.bounding_box(css("#tile")).width / 1000.0
-  tab.point_at(css("#tile"), 330.0 * unit, 310.0 * unit)
+  point_at(tab, (330.0, 310.0))
   tab.pointer_down()
   tab.press_in("View best tile", "enter")
-  tab.point_at(css("#tile"), 386.0 * unit, 402.0 * unit)
+  point_at(tab, (386.0, 402.0))
   tab.pointer_up()
   tab.click("Back to the tile in play")
   expect tab.is_disabled("Rub out")
