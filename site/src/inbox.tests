@@ -1,5 +1,5 @@
 import test_tabs { BrowserTab, css, wait }
-import ./player {
+import ./page_tests/player {
   advice, all_saved, count, link_to, open_game, open_silent_game, own_tiles, pick_start, press_all,
   reading, rows, save_tiles, saved_text, share, surface_at, watch,
 }

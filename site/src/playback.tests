@@ -1,5 +1,5 @@
 import test_tabs { BrowserTab, role, wait }
-import ./player {
+import ./page_tests/player {
   cut_all, link_to, open_game, open_silent_game, press_all, reading, save_tiles, surface_at, watch,
   words,
 }

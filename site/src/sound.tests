@@ -1,5 +1,5 @@
 import test_tabs
-import ./player { open_game }
+import ./page_tests/player { open_game }
 
 test "the choice of silence is remembered" with test_tabs {
   tab = open_game()

@@ -1,5 +1,5 @@
 import test_tabs { BrowserTab, css }
-import ./player {
+import ./page_tests/player {
   all_saved, count, cut_all, open_game, open_silent_game, press_all, reading, saved_text,
 }
 

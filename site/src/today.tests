@@ -1,6 +1,6 @@
 import clock { FakeClock }
 import test_tabs { BrowserTab, css, wait }
-import ./player { open_silent_game, pick_start, reading, save_tiles }
+import ./page_tests/player { open_silent_game, pick_start, reading, save_tiles }
 
 with test_tabs
 

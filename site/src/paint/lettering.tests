@@ -3,7 +3,7 @@ import ../face { Scratch, space_count }
 import ../glyph { Stroke }
 import ../helpers { faces_of }
 import ../layout
-import ../player { cut_all, open_game, surface_at }
+import ../page_tests/player { cut_all, open_game, surface_at }
 
 with test_tabs
 

@@ -1,5 +1,5 @@
 import test_tabs { BrowserTab }
-import ../player { color_at, cut_all, open_silent_game }
+import ../page_tests/player { color_at, cut_all, open_silent_game }
 
 with test_tabs
 

@@ -1,5 +1,5 @@
 import test_tabs { css, role }
-import ../player { open_game }
+import ../page_tests/player { open_game }
 
 with test_tabs
 

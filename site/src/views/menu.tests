@@ -1,6 +1,6 @@
 import clock { FakeClock }
 import test_tabs { wait }
-import ../player { count, cut_all, open_silent_game, own_tiles, reading }
+import ../page_tests/player { count, cut_all, open_silent_game, own_tiles, reading }
 
 with test_tabs
 

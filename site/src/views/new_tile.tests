@@ -1,5 +1,7 @@
 import test_tabs { css, role }
-import ../player { count, cut_all, open_silent_game, own_tiles, pick_start, press_all, reading }
+import ../page_tests/player {
+  count, cut_all, open_silent_game, own_tiles, pick_start, press_all, reading,
+}
 
 with test_tabs
 

@@ -1,5 +1,7 @@
 import test_tabs { css }
-import ../player { advice, count, cut_all, open_game, open_silent_game, rows, surface_at }
+import ../page_tests/player {
+  advice, count, cut_all, open_game, open_silent_game, rows, surface_at,
+}
 
 with test_tabs
 

@@ -1,5 +1,5 @@
 import test_tabs { becomes_true, css, wait }
-import ../player {
+import ../page_tests/player {
   advice, all_saved, count, cut_all, open_game, open_silent_game, point_at, press_all, reading,
   save_tiles, saved_text, watch, words,
 }

@@ -1,5 +1,5 @@
 import test_tabs
-import ../player { cut_all, link_to, open_silent_game, save_tiles, share }
+import ../page_tests/player { cut_all, link_to, open_silent_game, save_tiles, share }
 
 with test_tabs
 

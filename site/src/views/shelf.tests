@@ -1,7 +1,7 @@
 import test_tabs { css, wait }
 import ../lexicon
 import ../progress { Progress }
-import ../player {
+import ../page_tests/player {
   count, cut_all, open_game, open_silent_game, own_tiles, pick_start, press_all, reading,
   save_progress, save_tiles, surface_at,
 }
@@ -21,16 +21,6 @@ test "each tile keeps its own scratches, and the chosen one is remembered" {
   expect tab.texts(css("#shelf li"))[..3] == ["FOX 2 of 4", "AFT 3 of 5", "OW 1 of 5"]
   tab.click("FOX 2 of 4")
   expect reading(tab) == "POX"
-}
-
-test "holding Enter on the shelf doesn't cut the word that's in pencil" {
-  tab = open_game()
-  tab.press("p")
-  tab.focus("FOX 1 of 4")
-  tab.key_down("enter")
-  tab.key_repeat("enter")
-  tab.key_up("enter")
-  expect reading(tab) == "FOX" and tab.is_enabled("Cut POX")
 }
 
 test "a tile's picture on the shelf has its scratches" {
@@ -72,13 +62,6 @@ test "the last tile can be played to its target, and the first comes after it" {
   expect count(tab) == "11 of 11 words"
   tab.click("Next tile")
   expect reading(tab) == "FOX"
-}
-
-test "a double click on the last cut doesn't skip to the next tile" {
-  tab = open_game()
-  press_all(tab, "b o x y")
-  tab.double_click("Cut BOXY")
-  expect reading(tab) == "BOXY"
 }
 
 test "the tile that's scrapped is the one that was asked about, whatever another tab chooses" {

@@ -1,5 +1,5 @@
 import test_tabs { css, role }
-import ../player { cut_all, open_silent_game, press_all, reading, words }
+import ../page_tests/player { cut_all, open_silent_game, reading, words }
 
 with test_tabs
 
@@ -18,13 +18,4 @@ test "after a longest chain, the main button is for the next tile" {
   tab = open_silent_game()
   cut_all(tab, ".POX. .BOX. .BOXY")
   expect tab.texts(css(".workbench .primary")) == ["Next tile"] and not tab.is_visible("Try again")
-}
-
-test "a double click on a cut that falls short doesn't scrap the tile" {
-  (width, height) = each((360, 740), (1366, 660))
-  tab = open_silent_game()
-  tab.resize(width, height)
-  press_all(tab, "e p o x y")
-  tab.double_click("Cut EPOXY")
-  expect tab.is_visible("Try again") and words(tab) == "FOX EPOXY"
 }

@@ -2,7 +2,7 @@
 import codec
 import json
 import test_tabs { BrowserTab, TabStorageArea, TestColor, css, open_blank_tab, wait }
-import ./progress { Progress }
+import ../progress { Progress }
 
 // FOX's longest chain.
 pub const longest_fox = ".FOX. .POX. .BOX. .BOXY"

@@ -1,3 +1,4 @@
+// Drawing strokes on the tile with a mouse or a finger.
 import test_tabs { BrowserTab, css }
 import ./player { advice, open_game, pixel_at, point_at, reading, surface_at }
 

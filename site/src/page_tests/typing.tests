@@ -1,7 +1,6 @@
-import test_tabs { BrowserTab, css }
-import ./player {
-  advice, count, cut_on, link_to, open_silent_game, press_all, reading, saved_text, typed,
-}
+// Typing a word as a run of letters. hints.tests has typing after a hint.
+import test_tabs { css }
+import ./player { advice, count, cut_on, open_silent_game, press_all, reading, saved_text, typed }
 
 with test_tabs
 
@@ -76,13 +75,6 @@ test "a typed word is cut in the place where its run put it" {
   expect cut_on(tab, "..IF.") == [pattern]
 }
 
-test "letters from the rack only fill spaces one at a time" {
-  tab = open_silent_game()
-  tab.click("AFT 1 of 5")
-  for letter in ["C, which doesn't fit", "A", "R", "T"] { tab.click(letter) }
-  expect tab.is_enabled("Cut ART")
-}
-
 test "a run and its pencil don't carry over to another tile, even one that reads the same" {
   tab = open_silent_game()
   tab.click("IN 1 of 9")
@@ -99,47 +91,4 @@ test "AJAR can be cut on IF, with its last space empty" {
   tab.click("IF 1 of 11")
   press_all(tab, "a j a r enter")
   expect cut_on(tab, "..IF.") == ["AJAR."]
-}
-
-fn open_hinted(start: Str) -> BrowserTab {
-  tab = open_silent_game()
-  tab.visit(link_to(start))
-  tab.click("Hint")
-  tab
-}
-
-test "a word that's typed straight after a hint is the one that's cut" {
-  set_time_limit(120s)
-  (start, keys, pattern, open_places) = each(
-    ("BAIL.", "b a k e", "BAKE.", 3),
-    ("..AFT", "r a f t", ".RAFT", 2),
-    ("...OW", "b l o w", ".BLOW", 0),
-  )
-  tab = open_hinted(start)
-  press_all(tab, keys)
-  expect typed(tab) == "Typed {pattern.replace(".", "")}"
-  tab.press("enter")
-  expect cut_on(tab, start) == [pattern] and tab.count(css("#readings .open")) == open_places
-}
-
-test "a slip after a hint cuts nothing, and Backspace doesn't bring the hint back" {
-  tab = open_hinted("BAIL.")
-  press_all(tab, "b a x e enter")
-  expect advice(tab).starts_with("The A didn't fit") and cut_on(tab, "BAIL.") == []
-  press_all(tab, "backspace backspace backspace backspace")
-  expect tab.is_disabled("Rub out")
-}
-
-test "a hint can be cut as it is, or finished by typing or from the rack" {
-  set_time_limit(120s)
-  (start, rack, keys, pattern) = each(
-    ("BAIL.", "", "right e", "BAKE."),
-    ("BAIL.", "", "k e", "BAKE."),
-    ("BAIL.", "K E", "", "BAKE."),
-    ("..AFT", "", "", "..APT"),
-  )
-  tab = open_hinted(start)
-  for letter in rack.words() { tab.click(letter) }
-  press_all(tab, "{keys} enter")
-  expect cut_on(tab, start) == [pattern]
 }

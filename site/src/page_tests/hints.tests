@@ -1,0 +1,63 @@
+// Hints, and typing after one.
+import test_tabs { BrowserTab, css }
+import ./player {
+  advice, cut_all, cut_on, link_to, open_game, open_silent_game, press_all, reading, typed,
+}
+
+with test_tabs
+
+test "a hint gives one letter at a time, and clears away wrong pencil" {
+  tab = open_game()
+  tab.click("TIE 1 of 5")
+  cut_all(tab, "..THE")
+  press_all(tab, "left x t a")
+  tab.click("Hint")
+  expect advice(tab) == "That's part of a good next word. Can you finish it?"
+  tab.click("Hint")
+  expect tab.is_enabled("Cut LITHE")
+  tab.click("Hint")
+  expect tab.is_enabled("Cut LITHE") and reading(tab) == "THE"
+}
+
+fn open_hinted(start: Str) -> BrowserTab {
+  tab = open_silent_game()
+  tab.visit(link_to(start))
+  tab.click("Hint")
+  tab
+}
+
+test "a word that's typed straight after a hint is the one that's cut" {
+  set_time_limit(120s)
+  (start, keys, pattern, open_places) = each(
+    ("BAIL.", "b a k e", "BAKE.", 3),
+    ("..AFT", "r a f t", ".RAFT", 2),
+    ("...OW", "b l o w", ".BLOW", 0),
+  )
+  tab = open_hinted(start)
+  press_all(tab, keys)
+  expect typed(tab) == "Typed {pattern.replace(".", "")}"
+  tab.press("enter")
+  expect cut_on(tab, start) == [pattern] and tab.count(css("#readings .open")) == open_places
+}
+
+test "a slip after a hint cuts nothing, and Backspace doesn't bring the hint back" {
+  tab = open_hinted("BAIL.")
+  press_all(tab, "b a x e enter")
+  expect advice(tab).starts_with("The A didn't fit") and cut_on(tab, "BAIL.") == []
+  press_all(tab, "backspace backspace backspace backspace")
+  expect tab.is_disabled("Rub out")
+}
+
+test "a hint can be cut as it is, or finished by typing or from the rack" {
+  set_time_limit(120s)
+  (start, rack, keys, pattern) = each(
+    ("BAIL.", "", "right e", "BAKE."),
+    ("BAIL.", "", "k e", "BAKE."),
+    ("BAIL.", "K E", "", "BAKE."),
+    ("..AFT", "", "", "..APT"),
+  )
+  tab = open_hinted(start)
+  for letter in rack.words() { tab.click(letter) }
+  press_all(tab, "{keys} enter")
+  expect cut_on(tab, start) == [pattern]
+}
