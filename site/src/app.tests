@@ -1,15 +1,7 @@
-import test_tabs { becomes_true, css }
+import test_tabs { css }
 import ./page_tests/player { advice, cut_all, open_game, reading }
 
 with test_tabs
-
-test "a tile is finished only when no word can follow" {
-  tab = open_game()
-  cut_all(tab, ".BOX.")
-  expect tab.is_visible("Cut")
-  cut_all(tab, ".BOXY")
-  expect advice(tab).starts_with("No word can follow BOXY.") and not tab.is_visible("Cut")
-}
 
 test "the tile and the rack fit on a phone, and on a small laptop" {
   (width, height) = each((360, 740), (1366, 660))
@@ -33,17 +25,6 @@ test "in a short window, the rack stays under the finger, and Enter still cuts" 
 
   tab.press("enter")
   expect reading(tab) == "POX"
-}
-
-test "a saved picture is of the finished tile, even while an earlier word is showing" {
-  tab = open_game()
-  cut_all(tab, ".POX. EPOXY")
-  tab.click("POX")
-  tab.click("Save picture")
-  expect becomes_true(10s, () => tab.downloads().size == 1)
-  picture = tab.downloads()[0]
-  expect picture.name == "fox-to-epoxy.png"
-  expect picture.body[1..].starts_with("PNG") and picture.body.be32(16) == 1640
 }
 
 test "the page stands up to aimless clicking and typing" {

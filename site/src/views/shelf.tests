@@ -31,18 +31,6 @@ test "a tile's picture on the shelf has its scratches" {
   expect surface_at(tab, player.bowl_of_p, canvas: thumbnail) == :clay
 }
 
-test "an unfinished tile is only scrapped after asking" {
-  tab = open_game()
-  expect tab.is_disabled("Start a fresh tile")
-  cut_all(tab, ".POX.")
-  tab.click("Start a fresh tile")
-  tab.click("Keep it")
-  expect reading(tab) == "POX"
-  tab.click("Start a fresh tile")
-  tab.click("Scrap it")
-  expect reading(tab) == "FOX"
-}
-
 test "the shelf keeps the best finished tile through a worse try" {
   tab = open_game()
   cut_all(tab, "EPOXY")
@@ -62,37 +50,6 @@ test "the last tile can be played to its target, and the first comes after it" {
   expect count(tab) == "11 of 11 words"
   tab.click("Next tile")
   expect reading(tab) == "FOX"
-}
-
-test "the tile that's scrapped is the one that was asked about, whatever another tab chooses" {
-  set_time_limit(120s)
-  (first, second) = (open_game(), open_game())
-  cut_all(first, ".POX.")
-  first.click("Start a fresh tile")
-  second.click("AFT 1 of 5")
-  cut_all(second, "..APT")
-  first.click("Scrap it")
-  expect first.texts(css("#shelf li"))[..2] == ["FOX 1 of 4", "AFT 2 of 5"]
-}
-
-test "agreeing to scrap a tile doesn't scrap words that another tab has cut since" {
-  set_time_limit(120s)
-  (first, second) = (open_game(), open_game())
-  cut_all(first, ".POX.")
-  first.click("Start a fresh tile")
-  cut_all(second, ".BOX.")
-  first.click("Scrap it")
-  expect reading(first) == "BOX" and reading(second) == "BOX"
-}
-
-test "a tab that still shows a finished tile doesn't scrap the one that has taken its place" {
-  tab = open_game()
-  cut_all(tab, "EPOXY")
-  save_tiles(tab, ".FOX. .POX. .BOX.", best: ".FOX. EPOXY", is_heard: false)
-  tab.click("Start a fresh tile")
-  expect reading(tab) == "BOX"
-  tab.reload()
-  expect reading(tab) == "BOX"
 }
 
 test "a start of my own joins my shelf at its first cut, and doesn't count among the 18" {

@@ -1,7 +1,6 @@
+// The count of words, the target, and what a tile can still reach.
 import test_tabs { css }
-import ../page_tests/player {
-  advice, count, cut_all, open_game, open_silent_game, rows, surface_at,
-}
+import ./player { advice, count, cut_all, open_game, open_silent_game, rows, surface_at }
 
 with test_tabs
 

@@ -1,6 +1,6 @@
 // Trying again from a word.
 import test_tabs { BrowserTab, css, role, wait }
-import ./page_tests/player {
+import ./player {
   advice, all_saved, count, cut_all, link_to, open_game, open_silent_game, own_tiles, pick_start,
   press_all, reading, rows, save_tiles, share, surface_at, watch, words,
 }
