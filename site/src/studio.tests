@@ -1,6 +1,6 @@
 import test_tabs { BrowserTab, css }
 import ./page_tests/player {
-  all_saved, count, cut_all, open_game, open_silent_game, press_all, reading, saved_text,
+  all_saved, cut_all, open_game, open_silent_game, press_all, reading, saved_text,
 }
 
 with test_tabs
@@ -43,17 +43,6 @@ test "tiles that were saved on an earlier visit are still read, and outlast the 
   cut_all(tab, ".BOX.")
   tab.reload()
   expect reading(tab) == "BOX" and tab.is_visible("FOX 3 of 4")
-}
-
-test "any start that a word can follow may be the chosen one, and FOX stands in for the rest" {
-  (start, word, word_count) = each(
-    ("..I..", "I", "1 of 12 words"),
-    ("HEART", "FOX", "1 of 4 words"),
-    ("QZX..", "FOX", "1 of 4 words"),
-  )
-  tab = open_game()
-  tab.store(:local, "chosen", "\"{start}\"")
-  expect reading(tab) == word and count(tab) == word_count
 }
 
 fn says_unreadable(tab: BrowserTab) -> Bool {

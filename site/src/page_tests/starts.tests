@@ -1,6 +1,8 @@
+// Choosing a start with "New tile" or "Next tile".
 import test_tabs { css, role }
-import ../page_tests/player {
-  count, cut_all, open_silent_game, own_tiles, pick_start, press_all, reading,
+import ./player {
+  count, cut_all, open_game, open_silent_game, own_tiles, pick_start, press_all, reading,
+  save_tiles,
 }
 
 with test_tabs
@@ -46,4 +48,33 @@ test "a start is the same tile however it's reached, and another place is anothe
   expect count(tab) == "5 of 5 words" and own_tiles(tab) == ["··FOX 5 of 5"]
   tab.click("FOX 2 of 4")
   expect reading(tab) == "POX"
+}
+
+test "any start that a word can follow may be the chosen one, and FOX stands in for the rest" {
+  (start, word, word_count) = each(
+    ("..I..", "I", "1 of 12 words"),
+    ("HEART", "FOX", "1 of 4 words"),
+    ("QZX..", "FOX", "1 of 4 words"),
+  )
+  tab = open_game()
+  tab.store(:local, "chosen", "\"{start}\"")
+  expect reading(tab) == word and count(tab) == word_count
+}
+
+test "the last tile can be played to its target, and the first comes after it" {
+  set_time_limit(120s)
+  tab = open_game()
+  tab.click("IF 1 of 11")
+  cut_all(tab, ".LIP. .LAP. .CAP. .CAR. .EAR. FEAR. PEAR. REAR. BEAR. BEARD")
+  expect count(tab) == "11 of 11 words"
+  tab.click("Next tile")
+  expect reading(tab) == "FOX"
+}
+
+test "from a start of my own, the next tile is the first that lacks its longest chain" {
+  tab = open_silent_game()
+  save_tiles(tab, ".CAT. .BATH", best: player.longest_fox)
+  tab.click("·CAT· 2 of 6")
+  tab.click("Next tile")
+  expect reading(tab) == "AFT"
 }

@@ -1,9 +1,10 @@
+// The shelf of 18, and "Your tiles".
 import test_tabs { css, wait }
 import ../lexicon
 import ../progress { Progress }
-import ../page_tests/player {
+import ./player {
   count, cut_all, open_game, open_silent_game, own_tiles, pick_start, press_all, reading,
-  save_progress, save_tiles, surface_at,
+  save_progress, surface_at,
 }
 
 with test_tabs
@@ -42,16 +43,6 @@ test "the shelf keeps the best finished tile through a worse try" {
   }
 }
 
-test "the last tile can be played to its target, and the first comes after it" {
-  set_time_limit(120s)
-  tab = open_game()
-  tab.click("IF 1 of 11")
-  cut_all(tab, ".LIP. .LAP. .CAP. .CAR. .EAR. FEAR. PEAR. REAR. BEAR. BEARD")
-  expect count(tab) == "11 of 11 words"
-  tab.click("Next tile")
-  expect reading(tab) == "FOX"
-}
-
 test "a start of my own joins my shelf at its first cut, and doesn't count among the 18" {
   set_time_limit(120s)
   tab = open_silent_game()
@@ -67,14 +58,6 @@ test "a start of my own joins my shelf at its first cut, and doesn't count among
   expect tab.is_visible("0 of 18 tiles have their longest chain")
   tab.click("Next tile")
   expect reading(tab) == "FOX"
-}
-
-test "from a start of my own, the next tile is the first that lacks its longest chain" {
-  tab = open_silent_game()
-  save_tiles(tab, ".CAT. .BATH", best: player.longest_fox)
-  tab.click("·CAT· 2 of 6")
-  tab.click("Next tile")
-  expect reading(tab) == "AFT"
 }
 
 test "what isn't a start in storage stays off my shelf" {

@@ -1,7 +1,8 @@
+// Sharing a link, opening one, and the tile that it sends.
 import test_tabs { BrowserTab, css, wait }
-import ./page_tests/player {
-  advice, all_saved, count, link_to, open_game, open_silent_game, own_tiles, pick_start, press_all,
-  reading, rows, save_tiles, saved_text, share, surface_at, watch,
+import ./player {
+  advice, all_saved, count, cut_all, link_to, open_game, open_silent_game, own_tiles, pick_start,
+  press_all, reading, rows, save_tiles, saved_text, share, surface_at, watch,
 }
 
 with test_tabs
@@ -9,6 +10,28 @@ with test_tabs
 const beats = ".CAT. .CATS .EATS FEATS PEATS BEATS"
 
 fn sent(tab: BrowserTab) -> Text { tab.texts(css("#sent p")).join("") }
+
+test "a link has the chain only if the tile that's showing is finished, or is the best" {
+  set_time_limit(120s)
+  tab = open_silent_game()
+  cut_all(tab, ".POX.")
+  expect share(tab) == link_to(".FOX.")
+  cut_all(tab, ".BOXY")
+  tab.click("POX")
+  expect share(tab) == link_to(".FOX. .POX. .BOXY")
+  tab.click("Try again")
+  expect share(tab) == link_to(".FOX.")
+  cut_all(tab, "EPOXY")
+  expect share(tab) == link_to(".FOX. EPOXY")
+  tab.click("View best tile")
+  expect share(tab) == link_to(".FOX. .POX. .BOXY")
+}
+
+test "a best tile that a new word can follow is still shared whole" {
+  tab = open_silent_game()
+  save_tiles(tab, ".FOX. .POX.", best: ".FOX. .POX.")
+  expect share(tab) == link_to(".FOX. .POX.")
+}
 
 test "a friend sees the words that were sent only after finishing a tile, and they never count" {
   set_time_limit(180s)
