@@ -1,5 +1,6 @@
+// The "How to play" dialog.
 import test_tabs { css, role }
-import ../page_tests/player { open_game }
+import ./player { open_game }
 
 with test_tabs
 

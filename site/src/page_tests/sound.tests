@@ -1,7 +1,10 @@
+// The switch for the sound.
 import test_tabs
-import ./page_tests/player { open_game }
+import ./player { open_game }
 
-test "the choice of silence is remembered" with test_tabs {
+with test_tabs
+
+test "the choice of silence is remembered" {
   tab = open_game()
   tab.click("Turn sound off")
   tab.reload()

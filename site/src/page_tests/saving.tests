@@ -1,7 +1,6 @@
+// Saved tiles, and sharing them between tabs. The scripts in test/ cover crashes.
 import test_tabs { BrowserTab, css }
-import ./page_tests/player {
-  all_saved, cut_all, open_game, open_silent_game, press_all, reading, saved_text,
-}
+import ./player { all_saved, cut_all, open_game, open_silent_game, press_all, reading, saved_text }
 
 with test_tabs
 
