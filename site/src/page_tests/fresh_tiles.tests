@@ -1,6 +1,6 @@
 // Scrapping the tile in play, to begin again from its start.
-import test_tabs { css, role }
-import ./player { cut_all, open_game, open_silent_game, reading, save_tiles, words }
+import test_tabs { css, role, wait }
+import ./player { all_saved, cut_all, open_game, open_silent_game, reading, save_tiles, words }
 
 with test_tabs
 
@@ -56,4 +56,32 @@ test "a tab that still shows a finished tile doesn't scrap the one that has take
   expect reading(tab) == "BOX"
   tab.reload()
   expect reading(tab) == "BOX"
+}
+
+test "a fresh start and trying again ask different questions, and Escape declines either" {
+  set_time_limit(120s)
+  tab = open_silent_game()
+  cut_all(tab, ".POX. .BOX. .BOXY")
+  tab.click("Start a fresh tile")
+  cut_all(tab, ".FOXY")
+  before = all_saved(tab)
+
+  tab.click("Start a fresh tile")
+  expect tab.is_visible("Scrap this tile?")
+  expect tab.is_visible("You'll begin again from FOX, on new clay.")
+  tab.press("escape")
+  expect words(tab) == "FOX FOXY" and all_saved(tab) == before
+
+  tab.click("View best tile")
+  tab.click("BOX")
+  tab.click("Try again from BOX")
+  expect tab.is_visible("Scrap the tile in play?")
+  expect tab.is_visible(
+    "It reads FOXY, and isn't finished. You'll begin again from BOX, on new clay. "
+      + "Your best tile is kept."
+  )
+  tab.press("escape")
+  expect tab.count(role(:dialog)) == 0 and all_saved(tab) == before
+  wait(5s)
+  expect tab.is_visible("Your best tile") and reading(tab) == "BOX"
 }

@@ -61,3 +61,29 @@ test "a hint can be cut as it is, or finished by typing or from the rack" {
   press_all(tab, "{keys} enter")
   expect cut_on(tab, start) == [pattern]
 }
+
+test "a hint is still named after an arrow key, though typing then only fills a space" {
+  unfinished_hint = "That's part of a good next word. Can you finish it?"
+  tab = open_hinted("BAIL.")
+  press_all(tab, "right right")
+  expect advice(tab) == unfinished_hint
+  tab.press("s")
+  expect typed(tab) == "" and advice(tab) == "BAKLS isn't in the word list."
+  tab.press("backspace")
+  expect advice(tab) == unfinished_hint
+}
+
+test "a press of Hint that changes nothing neither lets a run begin, nor stops one from beginning" {
+  tab = open_hinted("..AFT")
+  tab.click("Hint")
+  press_all(tab, "r a f t")
+  expect typed(tab) == "Typed RAFT"
+  expect advice(tab) == "RAFT is a word. Once it's cut, there's no going back."
+
+  tab.press("escape")
+  tab.click("Hint")
+  tab.press("left")
+  tab.click("Hint")
+  press_all(tab, "a r")
+  expect typed(tab) == "" and tab.is_enabled("Cut ART")
+}

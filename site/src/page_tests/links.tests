@@ -11,6 +11,27 @@ const beats = ".CAT. .CATS .EATS FEATS PEATS BEATS"
 
 fn sent(tab: BrowserTab) -> Text { tab.texts(css("#sent p")).join("") }
 
+test "Share says whether its link sends just the start, or the words too" {
+  set_time_limit(120s)
+  (patterns, sentence, ending) = each(
+    (
+      "",
+      "This link sends just the start. Share a finished tile to send its words too.",
+      "/#1-2e464f582e",
+    ),
+    (
+      "EPOXY",
+      "This link sends this tile's 2 words. They stay hidden until your friend has finished a "
+        + "tile from the same start.",
+      "/#2-2e464f582e45504f5859",
+    ),
+  )
+  tab = open_silent_game()
+  cut_all(tab, patterns)
+  tab.click("Share")
+  expect tab.is_visible(sentence) and tab.value("Link").ends_with(ending)
+}
+
 test "a link has the chain only if the tile that's showing is finished, or is the best" {
   set_time_limit(120s)
   tab = open_silent_game()

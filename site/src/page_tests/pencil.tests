@@ -1,6 +1,6 @@
 // Pencilling a word in, and rubbing it out.
 import test_tabs { css, wait }
-import ./player { advice, open_game, open_silent_game, press_all, reading, surface_at }
+import ./player { advice, link_to, open_game, open_silent_game, press_all, reading, surface_at }
 
 with test_tabs
 
@@ -51,4 +51,12 @@ test "letters from the rack only fill spaces one at a time" {
   tab.click("AFT 1 of 5")
   for letter in ["C, which doesn't fit", "A", "R", "T"] { tab.click(letter) }
   expect tab.is_enabled("Cut ART")
+}
+
+test "letters with a gap between them can't be cut until it's filled" {
+  tab = open_silent_game(address: link_to(".A..."))
+  press_all(tab, "right right t")
+  expect advice(tab) == "A word can't have an empty space in it." and tab.is_disabled("Cut")
+  press_all(tab, "left left n")
+  expect tab.is_enabled("Cut ANT")
 }

@@ -44,9 +44,11 @@ test "tiles that were saved on an earlier visit are still read, and outlast the 
   expect reading(tab) == "BOX" and tab.is_visible("FOX 3 of 4")
 }
 
-fn says_unreadable(tab: BrowserTab) -> Bool {
-  tab.is_visible("Your saved tiles couldn't be read, so the shelf starts afresh.")
-}
+const unreadable_tiles = "Your saved tiles couldn't be read, so the shelf starts afresh."
+
+fn says_unreadable(tab: BrowserTab) -> Bool { tab.is_visible(unreadable_tiles) }
+
+fn warnings(tab: BrowserTab) -> List<Text> { tab.texts(css(".alert p")) }
 
 test "the page says that saved tiles couldn't be read, until the next are saved" {
   set_time_limit(120s)
@@ -106,4 +108,27 @@ test "that message is near the top, outlasts a save that fails, and can be dismi
 
   tab.click(css(".alert button"))
   expect not says_unreadable(tab) and saved_text(tab) == "not JSON"
+}
+
+test "that message comes before a refused link's, and only it comes back after a reload" {
+  set_time_limit(120s)
+  tab = open_silent_game()
+  tab.store(:unsent, "progress", "not JSON")
+  tab.reload()
+  tab.visit("/#nonsense")
+  expect warnings(tab) == [unreadable_tiles, "That link can't be read, so it wasn't opened."]
+  tab.click(css("#refusal button"))
+  expect warnings(tab) == [unreadable_tiles]
+  tab.click("Dismiss")
+  expect warnings(tab) == []
+  tab.reload()
+  expect warnings(tab) == [unreadable_tiles]
+}
+
+test "an earlier version's tiles stand in for ones that can't be read, and the message shows" {
+  tab = open_silent_game()
+  tab.store(:local, "progress", `{"working":{".FOX.":[".FOXY"]},"best":{}}`)
+  tab.store(:unsent, "progress", "not JSON")
+  tab.reload()
+  expect reading(tab) == "FOXY" and says_unreadable(tab)
 }
