@@ -40,7 +40,7 @@ fn guidance() -> Text {
 fn prompt() -> Text {
   if studio.outlook.reachable < studio.puzzle.target() {
     "There was a longer way, but this tile can still reach {studio.outlook.reachable} words."
-  } else if studio.puzzle.position() == 0 and studio.tile.history.size == 1 {
+  } else if studio.puzzle.shelf_position() == 0 and studio.tile.history.size == 1 {
     "One stroke turns this F into a P. Draw it on the tile, or pick P below."
   } else if bench.face.glyphs.any(glyph => glyph.is_empty()) {
     "Add strokes to {bench.face.word()}, or choose an empty space and add a letter."

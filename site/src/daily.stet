@@ -39,5 +39,5 @@ fn all_differ(starts: [Text]) -> Bool {
 }
 
 pub fn puzzle_on(date: Date, take words: Frozen<Lexicon>) -> Puzzle {
-  Puzzle.of(start_on(date), words) else panic("the calendar has only starts")
+  Puzzle.from_pattern(start_on(date), words) else panic("the calendar has only starts")
 }

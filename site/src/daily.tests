@@ -16,7 +16,7 @@ test "every day's tile is off the first shelf, has a target of 5 to 9, and needs
   for date in days_from(date_of("2027-01-01"), calendar.size) {
     puzzle = puzzle_on(date, words)
     expect puzzle.start == start_on(date)
-    if puzzles.starts.has(puzzle.start)
+    if puzzles.shelf_starts.has(puzzle.start)
         or puzzle.target() is not 5..=9
         or puzzle.longest.any(face => words.rare.has(face)) {
       unsuitable.push(puzzle.start)

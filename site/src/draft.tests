@@ -11,7 +11,7 @@ fn type_all(edit draft: Draft, word: Str) {
 fn shown(draft: Draft) -> Text { draft.sketch.over(draft.tile.face()).pattern() }
 
 fn fresh(start: Str) -> Draft {
-  Draft(puzzles.all().first_where(it => it.start == start)?.fresh else panic("it isn't shelved"))
+  Draft(puzzles.shelf().first_where(it => it.start == start)?.fresh else panic("it isn't shelved"))
 }
 
 fn move(edit draft: Draft, step: Int) { draft.revise((edit it, _) => it.move_cursor(step)) }
@@ -44,7 +44,7 @@ test "a word that can follow isn't said to have a letter that won't fit" {
 
 test "every word that can follow a starting word can be typed on it, after any number of hints" {
   hint_count = each(0..=3)
-  for puzzle in puzzles.all() {
+  for puzzle in puzzles.shelf() {
     tile = puzzle.fresh
     for face in tile.lexicon.faces.filter(it => it.follows(tile.face())) {
       var draft = Draft(tile)

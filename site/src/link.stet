@@ -33,7 +33,7 @@ pub fn puzzle_in(code: Str, take words: Frozen<Lexicon>) -> Puzzle {
   claim if succeeds { chain_in(code)?.first() == result.fresh.history[0] }
 
   chain = chain_in(code) else fail Refusal.unreadable
-  puzzle = Puzzle.at(chain[0], words) else fail Refusal.bad_start
+  puzzle = Puzzle.from_face(chain[0], words) else fail Refusal.bad_start
   if played(chain, puzzle) is none { fail Refusal.broken_chain }
   puzzle
 }

@@ -8,7 +8,7 @@ test "every start's longest chain survives a link, which has no two letters in a
   set_time_limit(3m)
   words = Frozen.of(lexicon.built_in())
   for face in words.faces {
-    puzzle = Puzzle.at(face, words) else continue
+    puzzle = Puzzle.from_face(face, words) else continue
     code = code_of(puzzle.longest)
     expect tile_in(code, puzzle)?.history == puzzle.longest
     expect chain_in(code_of([face])) == [face] and tile_in(code_of([face]), puzzle) is none
@@ -62,6 +62,6 @@ test "a link is accepted just when its whole chain could be played" {
 }
 
 test "a chain is only sent to its own start" {
-  pox = Puzzle.of(".POX.", small_tile().lexicon) else panic("POX is a start")
+  pox = Puzzle.from_pattern(".POX.", small_tile().lexicon) else panic("POX is a start")
   expect tile_in(code_of(faces_of(".FOX. .BOX.")), pox) is none
 }

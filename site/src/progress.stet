@@ -70,10 +70,10 @@ pub fn Progress.is_mastered(self, puzzle: Puzzle) -> Bool {
 // first.
 pub fn Progress.own_starts(self) -> List<Text> {
   claim every start: Text {
-    result.has(start) == (@working.has(start) and not puzzles.starts.has(start))
+    result.has(start) == (@working.has(start) and not puzzles.shelf_starts.has(start))
   }
 
-  @working.keys().filter(start => not puzzles.starts.has(start)).reversed()
+  @working.keys().filter(start => not puzzles.shelf_starts.has(start)).reversed()
 }
 
 // Where "Next tile" goes on the first shelf.

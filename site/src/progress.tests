@@ -1,7 +1,7 @@
 import ./helpers { face_of, faces_of, lexicon_of, small_tile }
 
 fn small_puzzle(start: Str) -> Puzzle {
-  Puzzle.of(start, small_tile().lexicon) else panic("that isn't a start")
+  Puzzle.from_pattern(start, small_tile().lexicon) else panic("that isn't a start")
 }
 
 fn fox() -> Puzzle { small_puzzle(".FOX.") }
@@ -32,7 +32,7 @@ test "a saved word that the rules don't allow is left out" {
 
 // FOX, in a later version of the game that has these words.
 fn fox_among(patterns: Str) -> Puzzle {
-  Puzzle.of(".FOX.", lexicon_of(patterns)) else panic("FOX is listed")
+  Puzzle.from_pattern(".FOX.", lexicon_of(patterns)) else panic("FOX is listed")
 }
 
 test "a best tile isn't lost to a shorter one when a new word can follow it" {
@@ -72,7 +72,7 @@ fn faces_for(words: [Word]) -> List<Face> { words.map(word => face_of(word.patte
 test "two tiles agree with plain lists of words, through saving and loading" (
   moves: List<(Place, Move)>,
 ) {
-  shelf = [fox(), Puzzle.of(".POX.", small_tile().lexicon) else panic("POX is listed")]
+  shelf = [fox(), Puzzle.from_pattern(".POX.", small_tile().lexicon) else panic("POX is listed")]
   var progress = Progress {}
   var working: List<List<Word>> = [[:fox], [:pox]]
   var best: List<List<Word>> = [[], []]
@@ -118,7 +118,7 @@ test "two tiles agree with plain lists of words, through saving and loading" (
 }
 
 test "a saved tile that went from IF to TIGER is read back as TIGER" {
-  puzzle = puzzles.all().first_where(it => it.start == "..IF.") else panic("IF is shelved")
+  puzzle = puzzles.shelf().first_where(it => it.start == "..IF.") else panic("IF is shelved")
   var progress = Progress {}
   progress.working["..IF."] = ["TIGER"]
   expect progress.tile(puzzle).history == faces_of("..IF. TIGER")
@@ -153,7 +153,7 @@ test "my shelf is in the order of first cuts, through later cuts, fresh starts a
 
 test "trying again from any word of a longest chain saves just what cutting by hand would" {
   set_time_limit(120s)
-  shelf = puzzles.all()
+  shelf = puzzles.shelf()
   var progress = Progress {}
   for puzzle in shelf {
     for face in puzzle.longest[1..] { expect progress.cut(puzzle, face) }

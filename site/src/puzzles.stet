@@ -3,15 +3,15 @@ import ./face { Face, pattern_reads_back }
 import ./lexicon { Lexicon }
 import ./tile { Tile }
 
-// Each of these has a longest chain that needs none of the rare words.
-pub const starts: List<Text> = [
+// The 18 starts on the first shelf. Each has a longest chain that needs none of the rare words.
+pub const shelf_starts: List<Text> = [
   ".FOX.", "..AFT", "...OW", "..FUN", "..TIE", "..US.",
   ".KIN.", "...ON", ".LID.", "..ICE", "..OIL", ".HID.",
   "..LIT", "..AT.", "..ILK", "..IN.", ".A...", "..IF.",
 ]
 
-// `fresh` is a tile that has only the starting word, and `longest` is its best history. Its tiles
-// are saved under `start`.
+// `fresh` is a tile that has only the starting word, and `longest` is its best history. `start` is
+// that word's pattern, which its tiles are saved under.
 pub type Puzzle {
   pub readonly key start: Text,
   pub readonly fresh: Tile,
@@ -25,38 +25,40 @@ pub spec fn is_start(face: Face, words: Lexicon) -> Bool {
   words.faces.has(face) and any next in words.faces { next.builds_on(face) }
 }
 
-pub fn Puzzle.at(start: Face, take words: Frozen<Lexicon>) -> Puzzle? {
-  claim (result is not none) == is_start(start, words)
+pub fn Puzzle.from_face(face: Face, take words: Frozen<Lexicon>) -> Puzzle? {
+  claim (result is not none) == is_start(face, words)
   claim if result is some(puzzle) {
-    puzzle.fresh.history[0] == start and identical(puzzle.fresh.lexicon, words)
+    puzzle.fresh.history[0] == face and identical(puzzle.fresh.lexicon, words)
   }
 
-  fresh = try Tile.start(start, words)
+  fresh = try Tile.start(face, words)
   if fresh.is_finished() { return none }
-  Puzzle { start: start.pattern(), fresh, longest: fresh.best_history() }
+  Puzzle { start: face.pattern(), fresh, longest: fresh.best_history() }
 }
 
-// It's none unless `start` is the pattern of a start.
-pub fn Puzzle.of(start: Str, take words: Frozen<Lexicon>) -> Puzzle? {
+// It's none unless the pattern, such as ".FOX.", is that of a start. It may be in either case, but
+// the puzzle's `start` is always in capitals.
+pub fn Puzzle.from_pattern(pattern: Str, take words: Frozen<Lexicon>) -> Puzzle? {
   claim if result is some(puzzle) {
-    Face.parse(start) == puzzle.fresh.history[0] and identical(puzzle.fresh.lexicon, words)
+    Face.parse(pattern) == puzzle.fresh.history[0] and identical(puzzle.fresh.lexicon, words)
   }
 
-  Puzzle.at(try Face.parse(start), words)
+  Puzzle.from_face(try Face.parse(pattern), words)
 }
 
-// The 18 on the first shelf.
-pub fn all() -> List<Puzzle> {
+pub fn shelf() -> List<Puzzle> {
   words = Frozen.of(lexicon.built_in())
-  starts.map(start => Puzzle.of(start, words) else panic("a word can follow each start"))
+  shelf_starts.map(
+    start => Puzzle.from_pattern(start, words) else panic("a word can follow each start")
+  )
 }
 
 // Its place on the first shelf, if it has one.
-pub fn Puzzle.position(self) -> Int? { starts.find(@start) }
+pub fn Puzzle.shelf_position(self) -> Int? { shelf_starts.find(@start) }
 
 // This makes its edges, specks and glaze its own, and the same for everyone.
 pub fn Puzzle.seed(self) -> Int {
-  if @position() is some(position) { return position + 1 }
+  if @shelf_position() is some(position) { return position + 1 }
   var seed = 0
   for byte in @start.bytes { seed = (seed * 31 + byte) % 9973 }
   seed

@@ -6,7 +6,7 @@ import ./progress { Progress }
 import ./puzzles { Puzzle }
 import ./tile { Tile }
 
-pub var shelf = puzzles.all()
+pub var shelf = puzzles.shelf()
 pub live words = @shelf[0].fresh.lexicon
 
 // Of the browser's areas, only :unsent outlasts a crash. Earlier versions saved in :local, and what
@@ -40,7 +40,7 @@ pub live is_unreadable =
   @is_restored and (@saved.is_unreadable or (@saved.found is none and @saved_earlier.is_unreadable))
 
 pub live puzzle = @shelf.first_where(it => it.start == @chosen.value)
-  else (Puzzle.of(@chosen.value, @words) else @shelf[0])
+  else (Puzzle.from_pattern(@chosen.value, @words) else @shelf[0])
 
 pub live tile = @progress.tile(@puzzle)
 pub live outlook = @tile.outlook()

@@ -2,6 +2,7 @@
 import codec
 import json
 import test_tabs { BrowserTab, TabStorageArea, TestColor, css, open_blank_tab, wait }
+
 // This tells `stet test` that the page tests cover the page's modules.
 import ../app
 import ../progress { Progress }

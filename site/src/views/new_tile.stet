@@ -35,8 +35,8 @@ pub view NewTile(on.close) {
 data Place { key face: Face, puzzle: Puzzle? }
 
 view Places(word: Str, on.pick) {
-  live places =
-    studio.words.places_of(word).map(face => Place { face, puzzle: Puzzle.at(face, studio.words) })
+  live places = studio.words.places_of(word)
+    .map(face => Place { face, puzzle: Puzzle.from_face(face, studio.words) })
 
   live can_start = @places.any(place => place.puzzle is not none)
 

@@ -47,8 +47,10 @@ pub view OwnShelf() {
 
 // A word may be here in several places, so its label has a dot for each empty space.
 view OwnTile(start: Str) {
-  live puzzle = Puzzle.of(start, studio.words)
+  live puzzle = Puzzle.from_pattern(start, studio.words)
 
+  // Storage that's been edited may have a start such as ".fox.". That reads as .FOX., whose tiles
+  // are saved only under capitals, so without this check it would put a stray copy on the shelf.
   if @puzzle is some(puzzle) and puzzle.start == start {
     <li><ShelvedTile puzzle={puzzle} label={start.replace(".", "·")}/></li>
   }
