@@ -20,8 +20,8 @@ claim before studio.start_afresh(_, seen) { seen.is_finished() or dialog.confirm
 claim never uses Progress.start_afresh except [studio.start_afresh]
 
 // Trying again from a word needs the same, unless the new tile has all of the old one's words.
-claim before studio.try_again_from(_, seen, opening) {
-  seen.is_finished() or seen.history.is_prefix_of(opening.history) or dialog.confirm returned true
+claim before studio.try_again_from(_, seen, rewound) {
+  seen.is_finished() or seen.history.is_prefix_of(rewound.history) or dialog.confirm returned true
 }
 
 claim never uses Progress.try_again_from except [studio.try_again_from]

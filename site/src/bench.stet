@@ -34,8 +34,8 @@ pub live is_workable = studio.viewing is none and not studio.tile.is_finished()
 pub live verdict = @sketch.verdict(studio.tile)
 
 // The tile that trying again from the held word would give. A sent tile isn't the player's to use.
-pub live opening = if playback.is_held and studio.viewing != :sent {
-  studio.shown.opening(playback.frame.word_count)
+pub live rewound = if playback.is_held and studio.viewing != :sent {
+  studio.shown.rewound_to(playback.frame.word_count)
 } else {
   none
 }
@@ -117,24 +117,24 @@ fn may_scrap(seen: Tile) -> Bool {
   await dialog.confirm("Scrap this tile?", detail: detail, accept: "Scrap it", decline: "Keep it")
 }
 
-pub action try_again_from(opening: Tile) {
+pub action try_again_from(rewound: Tile) {
   skip if running
 
   puzzle = copy studio.puzzle
   seen = copy studio.tile
-  if not await may_replace(seen, opening) { return }
+  if not await may_replace(seen, rewound) { return }
   await studio.until_restored()
   studio.stop_viewing()
-  studio.try_again_from(puzzle, seen, opening)
+  studio.try_again_from(puzzle, seen, rewound)
   Window.scroll_to("top")
   Window.focus("tile")
 }
 
 // While the best tile is being viewed, an unfinished one may be in play, out of sight.
-fn may_replace(seen: Tile, opening: Tile) -> Bool {
-  if seen.is_finished() or opening.history.starts_with(seen.history) { return true }
+fn may_replace(seen: Tile, rewound: Tile) -> Bool {
+  if seen.is_finished() or rewound.history.starts_with(seen.history) { return true }
   detail = "It reads {seen.face().word()}, and isn't finished. You'll begin again from "
-    + "{opening.face().word()}, on new clay. Your best tile is kept."
+    + "{rewound.face().word()}, on new clay. Your best tile is kept."
 
   question = "Scrap the tile in play?"
   await dialog.confirm(question, detail: detail, accept: "Scrap it", decline: "Keep it")

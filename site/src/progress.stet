@@ -231,15 +231,15 @@ pub fn Progress.start_afresh(edit self, puzzle: Puzzle, seen: Tile) {
   }
 }
 
-// Puts `opening` in play in place of `seen`, unless another tab has changed that one since.
-pub fn Progress.try_again_from(edit self, puzzle: Puzzle, seen: Tile, opening: Tile) {
+// Puts `rewound` in play in place of `seen`, unless another tab has changed that one since.
+pub fn Progress.try_again_from(edit self, puzzle: Puzzle, seen: Tile, rewound: Tile) {
   spec was = (old self).tile(puzzle)
   claim if was.history != seen.history {
     identical(self, old self)
-  } else if puzzle.began(opening) {
-    identical(@tile(puzzle), opening)
+  } else if puzzle.began(rewound) {
+    identical(@tile(puzzle), rewound)
       and @working.get(puzzle.start) is some(saved)
-      and spell(saved, opening.history)
+      and spell(saved, rewound.history)
   }
 
   // No word is thrown away unseen, no best tile is touched, and "Your tiles" keeps its order.
@@ -248,7 +248,7 @@ pub fn Progress.try_again_from(edit self, puzzle: Puzzle, seen: Tile, opening: T
   claim @differs_only_in(old self, puzzle)
   claim (old @working).keys().is_prefix_of(@working.keys())
 
-  if @tile(puzzle).history == seen.history { @working[puzzle.start] = patterns_of(opening) }
+  if @tile(puzzle).history == seen.history { @working[puzzle.start] = patterns_of(rewound) }
 }
 
 // The patterns are those of a history's words, after its first.

@@ -91,15 +91,15 @@ test "two tiles agree with plain lists of words, through saving and loading" (
       }
       :try_again(count) => {
         tile = progress.tile(shelf[place])
-        if tile.opening(count) is some(opening) {
-          progress.try_again_from(shelf[place], tile, opening)
+        if tile.rewound_to(count) is some(rewound) {
+          progress.try_again_from(shelf[place], tile, rewound)
         }
 
         if 1 < count < words.size { words.truncate(count) }
       }
       :try_again_from_best(count) => {
-        if progress.best_tile(shelf[place])?.opening(count) is some(opening) {
-          progress.try_again_from(shelf[place], progress.tile(shelf[place]), opening)
+        if progress.best_tile(shelf[place])?.rewound_to(count) is some(rewound) {
+          progress.try_again_from(shelf[place], progress.tile(shelf[place]), rewound)
         }
 
         if 1 < count < best[place].size { words = copy best[place][..count] }
@@ -163,8 +163,9 @@ test "trying again from any word of a longest chain saves just what cutting by h
     finished = progress.tile(puzzle)
     for word_count in 2..puzzle.target() {
       var by_button = copy progress, by_hand = copy progress
-      opening = finished.opening(word_count) else panic("it's neither the first word nor the last")
-      by_button.try_again_from(puzzle, finished, opening)
+      rewound =
+        finished.rewound_to(word_count) else panic("it's neither the first word nor the last")
+      by_button.try_again_from(puzzle, finished, rewound)
       by_hand.start_afresh(puzzle, finished)
       for face in puzzle.longest[1..word_count] { expect by_hand.cut(puzzle, face) }
       expect json.encode(by_button) == json.encode(by_hand)
@@ -177,6 +178,6 @@ test "trying again doesn't replace a tile that has changed since it was seen" {
   play_afresh(edit progress, ".POX. .BOXY")
   seen = progress.tile(fox())
   play_afresh(edit progress, ".FOXY")
-  progress.try_again_from(fox(), seen, seen.opening(2) else panic("POX is in the middle"))
+  progress.try_again_from(fox(), seen, seen.rewound_to(2) else panic("POX is in the middle"))
   expect progress.tile(fox()).history == faces_of(".FOX. .FOXY")
 }

@@ -103,8 +103,8 @@ pub fn start_afresh(choice: Puzzle, seen: Tile) {
   @saved.change(it => it.start_afresh(choice, seen))
 }
 
-pub fn try_again_from(choice: Puzzle, seen: Tile, opening: Tile) {
-  @saved.change(it => it.try_again_from(choice, seen, opening))
+pub fn try_again_from(choice: Puzzle, seen: Tile, rewound: Tile) {
+  @saved.change(it => it.try_again_from(choice, seen, rewound))
 }
 
 // A tile that was sent from another start is forgotten.

@@ -71,7 +71,7 @@ pub fn Tile.is_finished(self) -> Bool {
 
 // A new tile that has this one's first words, to try again from. There's none at its first word,
 // which is a fresh tile, or at its last.
-pub fn Tile.opening(self, word_count: Int) -> Tile? {
+pub fn Tile.rewound_to(self, word_count: Int) -> Tile? {
   claim (result is not none) == (1 < word_count < @history.size)
   claim if result is some(tile) {
     tile.history == @history[..word_count] and identical(tile.lexicon, @lexicon)

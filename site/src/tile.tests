@@ -30,12 +30,12 @@ test "the outlook counts the words that were cut, and those that still can be" {
   expect tile.outlook() == Outlook { reachable: 3, hint: none }
 }
 
-test "an opening has the words up to any one but the first or the last" {
+test "a rewound tile has the words up to any one but the first or the last" {
   var tile = small_tile()
   for face in faces_of(".POX. .BOX. .BOXY") { expect tile.cut(face) }
-  expect tile.opening(2)?.history == faces_of(".FOX. .POX.")
-  expect tile.opening(3)?.history == faces_of(".FOX. .POX. .BOX.")
-  for word_count in [-1, 0, 1, 4, 5] { expect tile.opening(word_count) is none }
+  expect tile.rewound_to(2)?.history == faces_of(".FOX. .POX.")
+  expect tile.rewound_to(3)?.history == faces_of(".FOX. .POX. .BOX.")
+  for word_count in [-1, 0, 1, 4, 5] { expect tile.rewound_to(word_count) is none }
 }
 
 expect Tile.start(face_of(".ROX."), lexicon_of(".FOX.")) is none

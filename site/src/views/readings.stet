@@ -26,9 +26,9 @@ pub view Readings() {
             >
               <Reading chain={@history} index={i}/>
             </button>
-            if bench.opening is some(opening) and opening.history.size == i + 1 {
-              <button class="primary retry" on.click={bench.try_again_from(opening)}>
-                "Try again from {opening.face().word()}"
+            if bench.rewound is some(rewound) and rewound.history.size == i + 1 {
+              <button class="primary retry" on.click={bench.try_again_from(rewound)}>
+                "Try again from {rewound.face().word()}"
               </button>
             }
           } else {
