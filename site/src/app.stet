@@ -4,6 +4,7 @@ import widgets/dialog
 import ./inbox
 import ./keys
 import ./progress { Progress }
+import ./saves
 import ./sound
 import ./studio
 import ./views/help { Help }
@@ -12,36 +13,36 @@ import ./views/readings { Readings }
 import ./views/refused_link { RefusedLink }
 import ./views/score { Score }
 import ./views/shelf { OwnShelf, Shelf }
-import ./views/warning { Warning }
+import ./views/unreadable_tiles { UnreadableTiles }
 import ./views/workbench { Workbench }
 
 // A tile is only scrapped if it's finished, or the player has agreed.
-claim before studio.start_afresh(_, seen) { seen.is_finished() or dialog.confirm returned true }
-claim never uses Progress.start_afresh except [studio.start_afresh]
+claim before saves.start_afresh(_, seen) { seen.is_finished() or dialog.confirm returned true }
+claim never uses Progress.start_afresh except [saves.start_afresh]
 
 // Trying again from a word needs the same, unless the new tile has all of the old one's words.
-claim before studio.try_again_from(_, seen, rewound) {
+claim before saves.try_again_from(_, seen, rewound) {
   seen.is_finished() or seen.history.is_prefix_of(rewound.history) or dialog.confirm returned true
 }
 
-claim never uses Progress.try_again_from except [studio.try_again_from]
+claim never uses Progress.try_again_from except [saves.try_again_from]
 
 // Nothing is cut or scrapped while a best tile or a sent one is being viewed.
-claim before studio.cut(_) { studio.viewing is none }
-claim before studio.start_afresh(_, _) { studio.viewing is none }
-claim before studio.try_again_from(_, _, _) { studio.viewing is none }
-claim never uses Progress.cut except [studio.cut]
+claim before saves.cut(_, _) { studio.viewing is none }
+claim before saves.start_afresh(_, _) { studio.viewing is none }
+claim before saves.try_again_from(_, _, _) { studio.viewing is none }
+claim never uses Progress.cut except [saves.cut]
 
 // No tile is saved until whatever a crash took has come back. The page's only other saves are of
 // the chosen start, the sent tile and the sound, which are in another area.
-claim before studio.cut(_) { studio.is_restored }
-claim before studio.start_afresh(_, _) { studio.is_restored }
-claim before studio.try_again_from(_, _, _) { studio.is_restored }
+claim before saves.cut(_, _) { saves.is_restored }
+claim before saves.start_afresh(_, _) { saves.is_restored }
+claim before saves.try_again_from(_, _, _) { saves.is_restored }
 
 claim never uses Storage.set except [
-  studio.cut,
-  studio.start_afresh,
-  studio.try_again_from,
+  saves.cut,
+  saves.start_afresh,
+  saves.try_again_from,
   studio.choose,
   studio.receive,
   sound.toggle,
@@ -63,7 +64,7 @@ view Page() {
         </button>
       </div>
     </header>
-    if studio.is_unreadable { <UnreadableTiles/> }
+    if saves.is_unreadable { <UnreadableTiles/> }
     if inbox.refusal is some(refusal) { <RefusedLink refusal={refusal}/> }
     <main>
       <Score/>
@@ -76,16 +77,6 @@ view Page() {
     if @shows_help { <Help on.close={@shows_help = false}/> }
     <dialog.ConfirmDialog/>
   </div>
-}
-
-view UnreadableTiles() {
-  var is_dismissed = false
-
-  if not @is_dismissed {
-    <Warning on.dismiss={@is_dismissed = true}>
-      "Your saved tiles couldn't be read, so the shelf starts afresh."
-    </Warning>
-  }
 }
 
 view SoundButton() {

@@ -6,6 +6,7 @@ import ./face { Face, Scratch }
 import ./playback
 import ./point { Point }
 import ./puzzles { Puzzle }
+import ./saves
 import ./studio
 import ./tile { Tile }
 import ./tracing { Trail }
@@ -93,9 +94,9 @@ pub action cut() {
   skip if running
 
   word = copy @ready_word else return
-  await studio.until_restored()
+  await saves.until_restored()
   if studio.viewing is not none or @ready_word != word { return }
-  if studio.cut(word) { playback.show_cut() }
+  if saves.cut(studio.puzzle, word) { playback.show_cut() }
 }
 
 pub action start_afresh() {
@@ -105,9 +106,9 @@ pub action start_afresh() {
   puzzle = copy studio.puzzle
   seen = copy studio.tile
   if not await may_scrap(seen) { return }
-  await studio.until_restored()
+  await saves.until_restored()
   if studio.viewing is not none { return }
-  studio.start_afresh(puzzle, seen)
+  saves.start_afresh(puzzle, seen)
   Window.focus("tile")
 }
 
@@ -123,9 +124,9 @@ pub action try_again_from(rewound: Tile) {
   puzzle = copy studio.puzzle
   seen = copy studio.tile
   if not await may_replace(seen, rewound) { return }
-  await studio.until_restored()
+  await saves.until_restored()
   studio.stop_viewing()
-  studio.try_again_from(puzzle, seen, rewound)
+  saves.try_again_from(puzzle, seen, rewound)
   Window.scroll_to("top")
   Window.focus("tile")
 }

@@ -1,56 +1,30 @@
 // The player's tiles, and which of them is on the bench.
 import storage
-import ./face { Face }
 import ./link
 import ./progress { Progress }
 import ./puzzles { Puzzle }
-import ./tile { Tile }
+import ./saves
 
 pub var shelf = puzzles.shelf()
 pub live words = @shelf[0].fresh.lexicon
 
-// Of the browser's areas, only :unsent outlasts a crash. Earlier versions saved in :local, and what
-// they left there stands in until the first save.
-live saved_earlier = storage.slot("progress", Progress {})
-live saved = storage.slot("progress", @saved_earlier.value, area: :unsent)
 live chosen = storage.slot<Text>("chosen", "")
 
 // The code of the link that sent a tile. It's checked again whenever it's read.
 live sent_code = storage.slot<Text>("sent", "")
 
-// What a crash took is put back a moment after the page opens, unless a save has come first.
-pub var is_restored = false
-
-// Storage doesn't say when that's over, but it takes a tab's calls for files in turn, after its
-// own. So any answer will do, even a refusal. test/slow_disk.mjs checks that this is still so.
-task wait_for_restoring {
-  _ = await Storage.get_file("progress")
-  @is_restored = true
-}
-
-// The prover learns nothing from `await until`, so the loop tells it what has been waited for.
-pub fn until_restored() {
-  while not @is_restored { await until @is_restored }
-}
-
-pub live progress = @saved.value
-
-// Whether the latest saved text can't be read. Until it's restored, a later one may yet come.
-pub live is_unreadable =
-  @is_restored and (@saved.is_unreadable or (@saved.found is none and @saved_earlier.is_unreadable))
-
 pub live puzzle = @shelf.first_where(it => it.start == @chosen.value)
   else (Puzzle.from_pattern(@chosen.value, @words) else @shelf[0])
 
-pub live tile = @progress.tile(@puzzle)
+pub live tile = saves.progress.tile(@puzzle)
 pub live outlook = @tile.outlook()
-pub live own_starts = @progress.own_starts()
-pub live other_best = @progress.other_best(@puzzle)
+pub live own_starts = saves.progress.own_starts()
+pub live other_best = saves.progress.other_best(@puzzle)
 
 // The page is given the sent tile's words only once they may be shown.
 live sent = link.tile_in(@sent_code.value, @puzzle)
 pub live sent_word_count = @sent?.history.size
-pub live revealed = @progress.revealed(@puzzle, @sent)
+pub live revealed = saves.progress.revealed(@puzzle, @sent)
 
 // The tiles that can be looked at, but not changed.
 pub type Exhibit = best | sent
@@ -93,20 +67,6 @@ pub fn stop_viewing() {
   @viewing = none
 }
 
-// Returns false if the cut is refused.
-pub fn cut(next: Face) -> Bool {
-  current = @puzzle
-  @saved.change(it => it.cut(current, next))
-}
-
-pub fn start_afresh(choice: Puzzle, seen: Tile) {
-  @saved.change(it => it.start_afresh(choice, seen))
-}
-
-pub fn try_again_from(choice: Puzzle, seen: Tile, rewound: Tile) {
-  @saved.change(it => it.try_again_from(choice, seen, rewound))
-}
-
 // A tile that was sent from another start is forgotten.
 pub fn choose(choice: Puzzle) {
   @sent_code.change(it => if link.tile_in(it, choice) is none { it = "" })
@@ -126,4 +86,6 @@ pub fn receive(code: Str) {
   stop_viewing()
 }
 
-pub fn choose_next() { choose(@shelf[@progress.next_position(@puzzle, @shelf)]) }
+pub fn choose_next() {
+  choose(@shelf[saves.progress.next_position(@puzzle, @shelf)])
+}

@@ -2,6 +2,7 @@
 import browser
 import icons { Icon }
 import ../link
+import ../saves
 import ../studio
 import ../today
 import ./new_tile { NewTile }
@@ -14,7 +15,7 @@ pub view Menu() {
   action share() {
     restart if running
 
-    chain = studio.progress.chain_to_share(studio.puzzle, studio.shown)
+    chain = saves.progress.chain_to_share(studio.puzzle, studio.shown)
     address = "{window.location.origin}/#{link.code_of(chain)}"
     @shared = Shared { address, word_count: chain.size }
     was_copied = await Clipboard.write(address)

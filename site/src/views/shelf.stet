@@ -2,6 +2,7 @@
 import ../bench
 import ../puzzles { Puzzle }
 import ../scene { Scene }
+import ../saves
 import ../studio
 import ./tile_picture { TilePicture }
 
@@ -9,7 +10,7 @@ import ./tile_picture { TilePicture }
 const tiles_to_a_row = 6
 
 pub view Shelf() {
-  live mastered = studio.shelf.count(puzzle => studio.progress.is_mastered(puzzle))
+  live mastered = studio.shelf.count(puzzle => saves.progress.is_mastered(puzzle))
 
   <section id="shelf">
     <header>
@@ -57,7 +58,7 @@ view OwnTile(start: Str) {
 }
 
 view ShelvedTile(puzzle: Puzzle, label: Str) {
-  live tile = studio.progress.best_tile(puzzle) else studio.progress.tile(puzzle)
+  live tile = saves.progress.best_tile(puzzle) else saves.progress.tile(puzzle)
 
   <button
     class="plain"
