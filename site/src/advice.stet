@@ -1,10 +1,11 @@
 // The sentence under the tile, which says where things stand and what to do next.
 import ./bench
 import ./studio
+import ./viewing
 
-pub live sentence = if studio.viewing == :best {
-  "This is your best tile from {studio.shown.history[0].word()}. It can't be changed."
-} else if studio.viewing == :sent {
+pub live sentence = if viewing.exhibit == :best {
+  "This is your best tile from {viewing.tile_on_bench.history[0].word()}. It can't be changed."
+} else if viewing.exhibit == :sent {
   "This tile was sent to you. It isn't one of yours, and can't be changed."
 } else if bench.is_workable {
   guidance()
@@ -40,7 +41,7 @@ fn guidance() -> Text {
 fn prompt() -> Text {
   if studio.outlook.reachable < studio.puzzle.target() {
     "There was a longer way, but this tile can still reach {studio.outlook.reachable} words."
-  } else if studio.puzzle.shelf_position() == 0 and studio.tile.history.size == 1 {
+  } else if studio.puzzle.shelf_position() == 0 and studio.tile_in_play.history.size == 1 {
     "One stroke turns this F into a P. Draw it on the tile, or pick P below."
   } else if bench.face.glyphs.any(glyph => glyph.is_empty()) {
     "Add strokes to {bench.face.word()}, or choose an empty space and add a letter."
@@ -50,7 +51,7 @@ fn prompt() -> Text {
 }
 
 fn closing() -> Text {
-  (made, target) = (studio.tile.history.size, studio.puzzle.target())
+  (made, target) = (studio.tile_in_play.history.size, studio.puzzle.target())
   outcome = if made == target {
     "You found a longest chain!"
   } else if made >= 3 {

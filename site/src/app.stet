@@ -7,6 +7,7 @@ import ./progress { Progress }
 import ./saves
 import ./sound
 import ./studio
+import ./viewing
 import ./views/help { Help }
 import ./views/menu { Menu }
 import ./views/readings { Readings }
@@ -28,9 +29,9 @@ claim before saves.try_again_from(_, seen, rewound) {
 claim never uses Progress.try_again_from except [saves.try_again_from]
 
 // Nothing is cut or scrapped while a best tile or a sent one is being viewed.
-claim before saves.cut(_, _) { studio.viewing is none }
-claim before saves.start_afresh(_, _) { studio.viewing is none }
-claim before saves.try_again_from(_, _, _) { studio.viewing is none }
+claim before saves.cut(_, _) { viewing.exhibit is none }
+claim before saves.start_afresh(_, _) { viewing.exhibit is none }
+claim before saves.try_again_from(_, _, _) { viewing.exhibit is none }
 claim never uses Progress.cut except [saves.cut]
 
 // No tile is saved until whatever a crash took has come back. The page's only other saves are of
@@ -44,7 +45,7 @@ claim never uses Storage.set except [
   saves.start_afresh,
   saves.try_again_from,
   studio.choose,
-  studio.receive,
+  inbox.receive,
   sound.toggle,
 ]
 

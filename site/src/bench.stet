@@ -10,15 +10,16 @@ import ./saves
 import ./studio
 import ./tile { Tile }
 import ./tracing { Trail }
+import ./viewing
 
-var draft = Draft(studio.tile)
+var draft = Draft(studio.tile_in_play)
 
-tested claim @draft.tile.history == studio.tile.history
-tested claim if studio.viewing is not none { @sketch.pencil == Face {} }
+tested claim @draft.tile.history == studio.tile_in_play.history
+tested claim if viewing.exhibit is not none { @sketch.pencil == Face {} }
 
 // A tile that can be pencilled shows its last word.
 tested claim if @is_workable {
-  playback.frame.word_count == studio.tile.history.size and not playback.is_held
+  playback.frame.word_count == studio.tile_in_play.history.size and not playback.is_held
 }
 
 // The pencil marks that the last hint left.
@@ -30,13 +31,13 @@ pub live typed = @draft.typed()
 pub live slip = @draft.slip()
 pub live ready_word = @draft.ready_word()
 pub live is_showing_hint = @hinted == @sketch.pencil
-pub live face = studio.tile.face()
-pub live is_workable = studio.viewing is none and not studio.tile.is_finished()
-pub live verdict = @sketch.verdict(studio.tile)
+pub live face = studio.tile_in_play.face()
+pub live is_workable = viewing.exhibit is none and not studio.tile_in_play.is_finished()
+pub live verdict = @sketch.verdict(studio.tile_in_play)
 
 // The tile that trying again from the held word would give. A sent tile isn't the player's to use.
-pub live rewound = if playback.is_held and studio.viewing != :sent {
-  studio.shown.rewound_to(playback.frame.word_count)
+pub live rewound = if playback.is_held and viewing.exhibit != :sent {
+  viewing.tile_on_bench.rewound_to(playback.frame.word_count)
 } else {
   none
 }
@@ -52,7 +53,7 @@ fn scratches_outside(letter: Letter) -> Face {
 
 // A sketch belongs to one word of one tile. That can change in another tab, as well as in this one.
 task clear_old_sketch {
-  restart on studio.tile.history, studio.viewing
+  restart on studio.tile_in_play.history, viewing.exhibit
 
   rub_out()
 }
@@ -80,7 +81,7 @@ pub fn back_up() { @draft.back_up() }
 
 pub fn rub_out() {
   @hinted = none
-  @draft = Draft(studio.tile)
+  @draft = Draft(studio.tile_in_play)
 }
 
 pub fn hint() {
@@ -95,7 +96,7 @@ pub action cut() {
 
   word = copy @ready_word else return
   await saves.until_restored()
-  if studio.viewing is not none or @ready_word != word { return }
+  if viewing.exhibit is not none or @ready_word != word { return }
   if saves.cut(studio.puzzle, word) { playback.show_cut() }
 }
 
@@ -104,10 +105,10 @@ pub action start_afresh() {
 
   // Another tab may change either of these while the question is open.
   puzzle = copy studio.puzzle
-  seen = copy studio.tile
+  seen = copy studio.tile_in_play
   if not await may_scrap(seen) { return }
   await saves.until_restored()
-  if studio.viewing is not none { return }
+  if viewing.exhibit is not none { return }
   saves.start_afresh(puzzle, seen)
   Window.focus("tile")
 }
@@ -122,10 +123,10 @@ pub action try_again_from(rewound: Tile) {
   skip if running
 
   puzzle = copy studio.puzzle
-  seen = copy studio.tile
+  seen = copy studio.tile_in_play
   if not await may_replace(seen, rewound) { return }
   await saves.until_restored()
-  studio.stop_viewing()
+  viewing.stop()
   saves.try_again_from(puzzle, seen, rewound)
   Window.scroll_to("top")
   Window.focus("tile")

@@ -1,11 +1,11 @@
 // Plays the cutting of a word, and the replay of a finished tile. It only changes what's shown.
 import ./face { Face }
 import ./sound
-import ./studio { Exhibit }
 import ./timeline { Frame, Needle }
+import ./viewing { Exhibit }
 
 // Which tile is on the bench. A best or a sent one may have the same words as the one in play.
-data Subject { viewing: Exhibit?, history: List<Face> }
+data Subject { exhibit: Exhibit?, history: List<Face> }
 
 // A frame is kept with the tile that it belongs to, so that it's never shown on another.
 data Showing { subject: Subject, frame: Frame, is_held: Bool = false }
@@ -14,19 +14,23 @@ type Reel = cutting | firing | replaying
 
 var showing: Showing? = none
 
-live on_bench = Subject { viewing: studio.viewing, history: studio.shown.history }
+live on_bench = Subject { exhibit: viewing.exhibit, history: viewing.tile_on_bench.history }
 
 pub live frame = if @showing is some(showing) and showing.subject == @on_bench {
   showing.frame
 } else {
-  Frame { word_count: studio.shown.history.size }
+  Frame { word_count: viewing.tile_on_bench.history.size }
 }
 
 // Whether the player chose that frame, and a replay isn't merely passing it.
 pub live is_held = @showing is some(showing) and showing.subject == @on_bench and showing.is_held
 
 pub fn show_cut() {
-  if studio.shown.is_finished() { play([:cutting, :firing, :replaying]) } else { play([:cutting]) }
+  if viewing.tile_on_bench.is_finished() {
+    play([:cutting, :firing, :replaying])
+  } else {
+    play([:cutting])
+  }
 }
 
 pub fn replay() { play([:replaying]) }

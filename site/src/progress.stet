@@ -29,7 +29,7 @@ pub fn Progress.best_tile(self, puzzle: Puzzle) -> Tile? {
 }
 
 // The best tile, unless it's the one in play.
-pub fn Progress.other_best(self, puzzle: Puzzle) -> Tile? {
+pub fn Progress.viewable_best(self, puzzle: Puzzle) -> Tile? {
   claim if @best_tile(puzzle) is some(best) and best.history != @tile(puzzle).history {
     result?.history == best.history
   } else {
@@ -41,7 +41,7 @@ pub fn Progress.other_best(self, puzzle: Puzzle) -> Tile? {
 }
 
 // A sent tile stays hidden until the player has a best tile from its start.
-pub fn Progress.revealed(self, puzzle: Puzzle, take sent: Tile?) -> Tile? {
+pub fn Progress.viewable_sent(self, puzzle: Puzzle, take sent: Tile?) -> Tile? {
   claim if @best_tile(puzzle) is none { result is none } else { identical(result, sent) }
 
   if @best_tile(puzzle) is none { none } else { sent }

@@ -110,8 +110,8 @@ test "two tiles agree with plain lists of words, through saving and loading" (
     for i, puzzle in shelf {
       expect progress.tile(puzzle).history == faces_for(working[i])
       expect (progress.best_tile(puzzle)?.history else []) == faces_for(best[i])
-      other_best = if best[i] == working[i] { [] } else { faces_for(best[i]) }
-      expect (progress.other_best(puzzle)?.history else []) == other_best
+      viewable_best = if best[i] == working[i] { [] } else { faces_for(best[i]) }
+      expect (progress.viewable_best(puzzle)?.history else []) == viewable_best
       expect progress.is_mastered(puzzle) == (best[i].size == [4, 3][i])
     }
   }

@@ -5,6 +5,7 @@ import ../link
 import ../saves
 import ../studio
 import ../today
+import ../viewing
 import ./new_tile { NewTile }
 import ./share { Share, Shared }
 
@@ -15,7 +16,7 @@ pub view Menu() {
   action share() {
     restart if running
 
-    chain = saves.progress.chain_to_share(studio.puzzle, studio.shown)
+    chain = saves.progress.chain_to_share(studio.puzzle, viewing.tile_on_bench)
     address = "{window.location.origin}/#{link.code_of(chain)}"
     @shared = Shared { address, word_count: chain.size }
     was_copied = await Clipboard.write(address)

@@ -4,15 +4,16 @@ import ../face { Face }
 import ../bench
 import ../playback
 import ../studio
+import ../viewing
 import ./face_icon { FaceIcon }
 
 pub view Readings() {
-  live history = studio.shown.history
+  live history = viewing.tile_on_bench.history
   live target = studio.puzzle.target()
   live reachable = if bench.is_workable { studio.outlook.reachable } else { @history.size }
 
   // Nothing is known to be out of reach of a sent tile that a word can still follow.
-  live is_left_open = studio.viewing == :sent and not studio.shown.is_finished()
+  live is_left_open = viewing.exhibit == :sent and not viewing.tile_on_bench.is_finished()
 
   <aside aria-label="Readings">
     <ol id="readings">
@@ -46,7 +47,7 @@ pub view Readings() {
       }
     </ol>
     <button
-      disabled={@history.size == 1 or studio.viewing is not none}
+      disabled={@history.size == 1 or viewing.exhibit is not none}
       on.click={bench.start_afresh()}
     >
       <Icon name={icons.square_plus}/>"Start a fresh tile"

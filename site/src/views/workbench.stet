@@ -9,6 +9,7 @@ import ../playback
 import ../pointer
 import ../scene { Guides, Scene }
 import ../studio
+import ../viewing
 import ./rack { Rack }
 import ./tile_picture { TilePicture }
 
@@ -49,7 +50,7 @@ view WorkingTile() {
   }
 
   live scene = Scene {
-    ..Scene.of(studio.puzzle, studio.shown).at(playback.frame),
+    ..Scene.of(studio.puzzle, viewing.tile_on_bench).at(playback.frame),
     guides: if bench.is_workable { @guides } else { none },
   }
 
@@ -82,12 +83,15 @@ view TypedLetters() {
 view FinishedButtons() {
   <div class="buttons">
     <button class="ghost" on.click={playback.replay()}><Icon name={icons.play}/>"Replay"</button>
-    <button class="ghost" on.click={await postcard.download(Scene.of(studio.puzzle, studio.shown))}>
+    <button
+      class="ghost"
+      on.click={await postcard.download(Scene.of(studio.puzzle, viewing.tile_on_bench))}
+    >
       <Icon name={icons.download}/>"Save picture"
     </button>
-    if studio.viewing is not none {
-      <button class="primary" on.click={studio.stop_viewing()}>"Back to the tile in play"</button>
-    } else if studio.tile.history.size < studio.puzzle.target() {
+    if viewing.exhibit is not none {
+      <button class="primary" on.click={viewing.stop()}>"Back to the tile in play"</button>
+    } else if studio.tile_in_play.history.size < studio.puzzle.target() {
       <button class="ghost" on.click={studio.choose_next()}>"Next tile"</button>
       <button class="primary" on.click={bench.start_afresh()}>"Try again"</button>
     } else {
