@@ -2,6 +2,7 @@
 import widgets/shortcuts { Command }
 import ./alphabet { Letter }
 import ./bench
+import ./moves
 
 pub type Action = previous_space | next_space | back_up | rub_out
 
@@ -31,7 +32,7 @@ pub fn press(event: KeyEvent) {
 
 // A cut is for good, so it takes a new press. A held key may have been meant for something else.
 pub fn enter(event: KeyEvent) {
-  if not event.repeat { bench.cut() }
+  if not event.repeat { moves.cut() }
 }
 
 // This is kept out of `press`, so that the proofs about cutting needn't look inside shortcuts.

@@ -22,6 +22,13 @@ pub fn choose(choice: Puzzle) {
   @chosen.set(choice.start)
 }
 
+// Chooses a start, and brings the player to its tile.
+pub fn go_to(choice: Puzzle) {
+  choose(choice)
+  Window.scroll_to("top")
+  Window.focus("tile")
+}
+
 pub fn choose_next() {
   choose(@shelf[saves.progress.next_position(@puzzle, @shelf)])
 }

@@ -2,7 +2,6 @@
 import locale
 import tab
 import time { Date }
-import ./bench
 import ./daily
 import ./studio
 
@@ -14,7 +13,7 @@ pub live is_on_bench = @date is some(date) and daily.start_on(date) == studio.pu
 pub fn open() {
   read_date()
   date_now = @date else panic("a device knows its own time zone")
-  bench.go_to(daily.puzzle_on(date_now, studio.words))
+  studio.go_to(daily.puzzle_on(date_now, studio.words))
 }
 
 fn read_date() { @date = locale.local_date(Clock.now()) }

@@ -1,6 +1,5 @@
 // Asks for a word, and offers each place where it can stand.
 import unicode
-import ../bench
 import ../face { Face }
 import ../puzzles { Puzzle }
 import ../studio
@@ -60,7 +59,7 @@ view Places(word: Str, on.pick) {
             disabled={place.puzzle is none}
             on.click={
               on.pick()
-              bench.go_to(place.puzzle else return)
+              studio.go_to(place.puzzle else return)
             }
           >
             <FaceIcon face={place.face} earlier={place.face}/>

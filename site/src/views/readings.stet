@@ -2,6 +2,7 @@
 import icons { Icon }
 import ../face { Face }
 import ../bench
+import ../moves
 import ../playback
 import ../studio
 import ../viewing
@@ -27,8 +28,8 @@ pub view Readings() {
             >
               <Reading chain={@history} index={i}/>
             </button>
-            if bench.rewound is some(rewound) and rewound.history.size == i + 1 {
-              <button class="primary retry" on.click={bench.try_again_from(rewound)}>
+            if moves.rewound_tile is some(rewound) and rewound.history.size == i + 1 {
+              <button class="primary retry" on.click={moves.try_again_from(rewound)}>
                 "Try again from {rewound.face().word()}"
               </button>
             }
@@ -48,7 +49,7 @@ pub view Readings() {
     </ol>
     <button
       disabled={@history.size == 1 or viewing.exhibit is not none}
-      on.click={bench.start_afresh()}
+      on.click={moves.start_afresh()}
     >
       <Icon name={icons.square_plus}/>"Start a fresh tile"
     </button>

@@ -1,5 +1,4 @@
 // Every tile, each shown at its best.
-import ../bench
 import ../puzzles { Puzzle }
 import ../scene { Scene }
 import ../saves
@@ -64,7 +63,7 @@ view ShelvedTile(puzzle: Puzzle, label: Str) {
     class="plain"
     class.mastered={@tile.history.size == puzzle.target()}
     aria-current={puzzle.start == studio.puzzle.start}
-    on.click={bench.go_to(puzzle)}
+    on.click={studio.go_to(puzzle)}
   >
     <TilePicture scene={Scene.of(puzzle, @tile)} pixels={400} aria-hidden="true"/>
     <span>

@@ -4,6 +4,7 @@ import icons { Icon }
 import ../advice
 import ../bench
 import ../keys
+import ../moves
 import ../paint/postcard
 import ../playback
 import ../pointer
@@ -93,7 +94,7 @@ view FinishedButtons() {
       <button class="primary" on.click={viewing.stop()}>"Back to the tile in play"</button>
     } else if studio.tile_in_play.history.size < studio.puzzle.target() {
       <button class="ghost" on.click={studio.choose_next()}>"Next tile"</button>
-      <button class="primary" on.click={bench.start_afresh()}>"Try again"</button>
+      <button class="primary" on.click={moves.start_afresh()}>"Try again"</button>
     } else {
       <button class="primary" on.click={studio.choose_next()}>"Next tile"</button>
     }
@@ -110,7 +111,7 @@ view CuttingButtons() {
     >
       <Icon name={icons.eraser}/>"Rub out"
     </button>
-    <button class="primary" disabled={bench.ready_word is none} on.click={bench.cut()}>
+    <button class="primary" disabled={bench.ready_word is none} on.click={moves.cut()}>
       if bench.ready_word is some(face) { "Cut {face.word()}" } else { "Cut" }
     </button>
   </div>
