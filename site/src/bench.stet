@@ -18,15 +18,12 @@ tested claim if @is_workable {
   playback.frame.word_count == studio.tile_in_play.history.size and not playback.is_held
 }
 
-// The pencil marks that the last hint left.
-var hinted: Face? = none
-
 pub live sketch = @draft.sketch
 pub live misfit = @draft.misfit
 pub live typed = @draft.typed()
 pub live slip = @draft.slip()
 pub live ready_word = @draft.ready_word()
-pub live is_showing_hint = @hinted == @sketch.pencil
+pub live is_showing_hint = @draft.is_showing_hint()
 pub live face = studio.tile_in_play.face()
 pub live is_workable = viewing.exhibit is none and not studio.tile_in_play.is_finished()
 pub live verdict = @sketch.verdict(studio.tile_in_play)
@@ -61,13 +58,6 @@ pub fn move_cursor(step: Int) { @draft.revise((edit it, _) => it.move_cursor(ste
 
 pub fn back_up() { @draft.back_up() }
 
-pub fn rub_out() {
-  @hinted = none
-  @draft = Draft(studio.tile_in_play)
-}
+pub fn rub_out() { @draft = Draft(studio.tile_in_play) }
 
-pub fn hint() {
-  goal = studio.outlook.hint else return
-  @draft.hint(goal)
-  @hinted = @sketch.pencil
-}
+pub fn hint() { @draft.hint(studio.outlook.hint else return) }

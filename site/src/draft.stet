@@ -7,14 +7,18 @@ import ./tile { Tile }
 
 part draft_lemma
 
+// The pencil that the last press of Hint left, and whether a hint was the last thing to change the
+// pencil or the cursor. An arrow key leaves the hint showing, though it's no longer the last
+// change.
+data Hint { pencil: Face, is_last_change: Bool }
+
 pub type Draft {
   pub readonly tile: Tile,
   pub readonly sketch: Sketch,
   // The letter that was just tried in the cursor's space, if it didn't fit.
   pub readonly misfit: Letter? = none,
   run: Run? = none,
-  // Whether a hint was the last thing to change the pencil or the cursor.
-  is_hinted: Bool = false,
+  last_hint: Hint? = none,
 }
   // If the run spells a word that can follow, then that word is what a cut would make.
   claim if @run is some(run) and any first in 0..space_count { run.can_follow_at(first, @tile) } {
@@ -37,10 +41,16 @@ pub type Draft {
       }
 
 pub fn Draft.new(take tile: Tile) -> Draft {
-  claim result.run is none and not result.is_hinted and result.sketch.pencil == Face {}
+  claim result.run is none and result.last_hint is none and result.sketch.pencil == Face {}
 
   Draft { sketch: Sketch.blank(tile.face()), tile }
 }
+
+// This decides what the page says. It holds again if later pencil is rubbed out.
+pub fn Draft.is_showing_hint(self) -> Bool { @last_hint?.pencil == @sketch.pencil }
+
+// This decides whether a typed letter begins a run.
+fn Draft.is_straight_after_hint(self) -> Bool { @last_hint is some(hint) and hint.is_last_change }
 
 // The run's letters, in capitals. It's empty if there's no run.
 pub fn Draft.typed(self) -> Text {
@@ -83,7 +93,7 @@ pub fn Draft.type_letter(edit self, letter: Letter) {
   // The run has each letter that's typed, whether or not it fits.
   claim if old @run is some(was) {
     @run is some(run) and run.start == was.start and run.letters == was.letters + [letter]
-  } else if (old @sketch).pencil == Face {} or old @is_hinted {
+  } else if (old @sketch).pencil == Face {} or (old self).is_straight_after_hint() {
     @run is some(run) and run.start == (old @sketch).cursor and run.letters == [letter]
   } else {
     @run is none
@@ -91,7 +101,7 @@ pub fn Draft.type_letter(edit self, letter: Letter) {
 
   if @run is some(run) {
     @show(Run { ..run, letters: run.letters + [letter] })
-  } else if @sketch.pencil == Face {} or @is_hinted {
+  } else if @sketch.pencil == Face {} or @is_straight_after_hint() {
     @show(Run { start: @sketch.cursor, letters: [letter] })
   } else {
     @write(letter)
@@ -122,24 +132,27 @@ pub fn Draft.write(edit self, letter: Letter) {
 
 // Pencils in one more of the goal's letters.
 pub fn Draft.hint(edit self, goal: Face) {
-  claim @is_hinted == (@sketch != old @sketch or old @is_hinted)
+  claim @is_straight_after_hint() == (@sketch != old @sketch or (old self).is_straight_after_hint())
+  claim @is_showing_hint()
 
   earlier = copy @sketch
   @revise((edit it, cut) => it.step_toward(goal, cut))
-  if @sketch != earlier { @is_hinted = true }
+  is_last_change = @sketch != earlier or @is_straight_after_hint()
+  @last_hint = Hint { pencil: @sketch.pencil, is_last_change }
 }
 
 // Any change to the pencil or the cursor ends the run, unless it's made by typing. `change` is
 // given the sketch, and the face beneath it.
 pub fn Draft.revise(edit self, change: fn(edit Sketch, Face)) {
   claim if @sketch == old @sketch { @run == old @run } else { @run is none }
-  claim @is_hinted == (old @is_hinted and @sketch == old @sketch)
+  claim @is_straight_after_hint()
+    == ((old self).is_straight_after_hint() and @sketch == old @sketch)
 
   var sketch = @sketch
   change(edit sketch, @tile.face())
   if sketch != @sketch {
     @run = none
-    @is_hinted = false
+    if edit @last_hint is some(hint) { hint.is_last_change = false }
   }
 
   @sketch = sketch
@@ -149,11 +162,11 @@ pub fn Draft.revise(edit self, change: fn(edit Sketch, Face)) {
 // Draws the pencil afresh from a run. A run with no letters is over.
 fn Draft.show(edit self, take run: Run) {
   claim if run.letters.is_empty() { @run is none } else { @run == run }
-  claim not @is_hinted
+  claim not @is_straight_after_hint()
 
   (sketch, misfit) = run.written_from(run.place(@tile) else run.start, @tile.face())
   @sketch = sketch
   @misfit = misfit
   @run = if run.letters.is_empty() { none } else { run }
-  @is_hinted = false
+  if edit @last_hint is some(hint) { hint.is_last_change = false }
 }

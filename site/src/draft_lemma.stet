@@ -9,7 +9,7 @@ fn Draft.after_hint(self, goal: Face) -> Draft {
 }
 
 fn Draft.after_typing(self, letters: [Letter]) -> Draft {
-  proved require @is_hinted and @run is none and letters.size > 0
+  proved require @is_straight_after_hint() and @run is none and letters.size > 0
   claim identical(result.tile, @tile)
   claim result.run is some(run) and run.start == @sketch.cursor and run.letters == letters
 
