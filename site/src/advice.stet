@@ -14,28 +14,21 @@ pub live sentence = if viewing.exhibit == :best {
 }
 
 fn guidance() -> Text {
-  if bench.misfit is some(letter) {
-    return "{letter.capital()} won't fit in space {bench.sketch.cursor + 1}, since it would lose a scratch."
+  match bench.status {
+    :refused(letter) => "{letter.capital()} won't fit in space {bench.sketch.cursor + 1}, since it would lose a scratch."
+    :slipped(:first_misfit(letter)) => cannot_cut("The {letter.capital()} didn't fit")
+    :slipped(:overrun) => cannot_cut("Your letters ran past the last space")
+    :part_of_hint => "That's part of a good next word. Can you finish it?"
+    :sketched(:blank) => prompt()
+    :sketched(:not_a_letter(space)) => "The marks in space {space + 1} aren't a letter yet."
+    :sketched(:has_gap) => "A word can't have an empty space in it."
+    :sketched(:unlisted(word)) => "{word} isn't in the word list."
+    :sketched(:can_follow(word)) => "{word} is a word. Once it's cut, there's no going back."
   }
+}
 
-  if bench.slip is some(slip) {
-    reason = match slip {
-      :misfit(letter) => "The {letter.capital()} didn't fit"
-      :overrun => "Your letters ran past the last space"
-    }
-
-    return "{reason}, so nothing can be cut. Backspace or Escape takes letters back."
-  }
-
-  match bench.verdict {
-    :blank => prompt()
-    :unlisted(_) | :has_gap if bench.is_showing_hint =>
-      "That's part of a good next word. Can you finish it?"
-    :not_a_letter(space) => "The marks in space {space + 1} aren't a letter yet."
-    :has_gap => "A word can't have an empty space in it."
-    :unlisted(word) => "{word} isn't in the word list."
-    :ready(word) => "{word} is a word. Once it's cut, there's no going back."
-  }
+fn cannot_cut(reason: Str) -> Text {
+  "{reason}, so nothing can be cut. Backspace or Escape takes letters back."
 }
 
 fn prompt() -> Text {

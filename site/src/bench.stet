@@ -19,17 +19,16 @@ tested claim if @is_workable {
 }
 
 pub live sketch = @draft.sketch
-pub live misfit = @draft.misfit
+pub live status = @draft.status()
 pub live typed = @draft.typed()
-pub live slip = @draft.slip()
+pub live has_slipped = @draft.slip() is not none
 pub live ready_word = @draft.ready_word()
-pub live is_showing_hint = @draft.is_showing_hint()
 pub live face = studio.tile_in_play.face()
 pub live is_workable = viewing.exhibit is none and not studio.tile_in_play.is_finished()
-pub live verdict = @sketch.verdict(studio.tile_in_play)
+pub live can_rub_out = @typed != "" or @sketch.over(@face) != @face
 
-// The scratches that are in the misfit's way.
-pub live clashes = if @misfit is some(letter) { scratches_outside(letter) } else { Face {} }
+// The scratches that are in the way of a letter that was just refused.
+pub live clashes = if @status is :refused(letter) { scratches_outside(letter) } else { Face {} }
 
 fn scratches_outside(letter: Letter) -> Face {
   var outside = Face {}

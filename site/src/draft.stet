@@ -2,21 +2,21 @@
 import ./alphabet { Letter }
 import ./face { Face, space_count }
 import ./run { Run, Slip }
-import ./sketch { Sketch }
+import ./sketch { Sketch, Verdict }
 import ./tile { Tile }
 
 part draft_lemma
 
 // The pencil that the last press of Hint left, and whether a hint was the last thing to change the
-// pencil or the cursor. An arrow key leaves the hint showing, though it's no longer the last
-// change.
+// pencil or the cursor. After an arrow key, the hint still shows, but isn't the last change.
 data Hint { pencil: Face, is_last_change: Bool }
 
 pub type Draft {
   pub readonly tile: Tile,
   pub readonly sketch: Sketch,
-  // The letter that was just tried in the cursor's space, if it didn't fit.
-  pub readonly misfit: Letter? = none,
+  // The letter that was just tried in the cursor's space, if it didn't fit. A run's slip names its
+  // first letter that didn't, which may be an earlier one.
+  pub readonly just_refused: Letter? = none,
   run: Run? = none,
   last_hint: Hint? = none,
 }
@@ -47,7 +47,7 @@ pub fn Draft.new(take tile: Tile) -> Draft {
 }
 
 // This decides what the page says. It holds again if later pencil is rubbed out.
-pub fn Draft.is_showing_hint(self) -> Bool { @last_hint?.pencil == @sketch.pencil }
+fn Draft.is_showing_hint(self) -> Bool { @last_hint?.pencil == @sketch.pencil }
 
 // This decides whether a typed letter begins a run.
 fn Draft.is_straight_after_hint(self) -> Bool { @last_hint is some(hint) and hint.is_last_change }
@@ -89,6 +89,25 @@ pub fn Draft.ready_word(self) -> Face? {
   if @slip() is none and @tile.allows(word) { word } else { none }
 }
 
+// What matters most about a draft. Several of these may be true at once, and the first is given.
+pub type Status = refused(Letter) | slipped(Slip) | part_of_hint | sketched(Verdict)
+
+pub fn Draft.status(self) -> Status {
+  claim (result is :refused(_)) == (@just_refused is not none)
+  claim (result is :slipped(_)) == (@just_refused is none and @has_slipped())
+
+  // The player is only told that the sketch is a word if it's ready to cut.
+  claim (result is :sketched(:can_follow(_)))
+    == (@just_refused is none and @ready_word() is not none)
+
+  if @just_refused is some(letter) { return :refused(letter) }
+  if @slip() is some(slip) { return :slipped(slip) }
+  match @sketch.verdict(@tile) {
+    :unlisted(_) | :has_gap if @is_showing_hint() => :part_of_hint
+    verdict => :sketched(verdict)
+  }
+}
+
 pub fn Draft.type_letter(edit self, letter: Letter) {
   // The run has each letter that's typed, whether or not it fits.
   claim if old @run is some(was) {
@@ -127,7 +146,7 @@ pub fn Draft.back_up(edit self) {
 pub fn Draft.write(edit self, letter: Letter) {
   var fits = true
   @revise((edit it, cut) => fits = it.write(letter, cut))
-  if not fits { @misfit = letter }
+  if not fits { @just_refused = letter }
 }
 
 // Pencils in one more of the goal's letters.
@@ -156,7 +175,7 @@ pub fn Draft.revise(edit self, change: fn(edit Sketch, Face)) {
   }
 
   @sketch = sketch
-  @misfit = none
+  @just_refused = none
 }
 
 // Draws the pencil afresh from a run. A run with no letters is over.
@@ -164,9 +183,9 @@ fn Draft.show(edit self, take run: Run) {
   claim if run.letters.is_empty() { @run is none } else { @run == run }
   claim not @is_straight_after_hint()
 
-  (sketch, misfit) = run.written_from(run.place(@tile) else run.start, @tile.face())
+  (sketch, refused) = run.written_from(run.place(@tile) else run.start, @tile.face())
   @sketch = sketch
-  @misfit = misfit
+  @just_refused = refused
   @run = if run.letters.is_empty() { none } else { run }
   if edit @last_hint is some(hint) { hint.is_last_change = false }
 }

@@ -37,9 +37,18 @@ test "a word starts where its run began if it can, and else as far left as it ca
 test "a word that can follow isn't said to have a letter that won't fit" {
   var draft = fresh("...OW")
   type_all(edit draft, "L")
-  expect draft.misfit == Letter.l
+  expect draft.just_refused == Letter.l
   type_all(edit draft, "OW")
-  expect shown(draft) == "..LOW" and draft.misfit is none
+  expect shown(draft) == "..LOW" and draft.just_refused is none
+}
+
+test "the status names a letter that was just refused, and otherwise the run's first slip" {
+  var draft = fresh(".FOX.")
+  type_all(edit draft, "KZ")
+  expect draft.status() == :refused(:z) and draft.slip() == :first_misfit(:k)
+  type_all(edit draft, "P")
+  expect draft.status() == :slipped(:first_misfit(:k))
+  expect draft.sketch.verdict(draft.tile) == :can_follow("POX") and draft.ready_word() is none
 }
 
 test "every word that can follow a starting word can be typed on it, after any number of hints" {
@@ -50,7 +59,7 @@ test "every word that can follow a starting word can be typed on it, after any n
       var draft = Draft(tile)
       for _ in 0..hint_count { draft.hint(puzzle.longest[1]) }
       type_all(edit draft, face.word())
-      expect draft.sketch.verdict(tile) == :ready(face.word())
+      expect draft.sketch.verdict(tile) == :can_follow(face.word())
       expect draft.ready_word()?.word() == face.word()
     }
   }

@@ -66,7 +66,7 @@ fn Run.can_start_at(self, first: Space, tile: Tile) -> Bool {
 }
 
 // Why a run's letters can't just fill the spaces from where it began.
-pub type Slip = misfit(Letter) | overrun
+pub type Slip = first_misfit(Letter) | overrun
 
 // Each letter has a space of its own, and has every stroke that's cut there.
 pub spec fn Run.fits(self, cut: Face) -> Bool {
@@ -83,7 +83,7 @@ pub fn Run.slip(self, cut: Face) -> Slip? {
 
   for i, letter in @letters {
     if @start + i >= space_count { return :overrun }
-    if not letter.glyph().contains(cut.glyphs[@start + i]) { return :misfit(letter) }
+    if not letter.glyph().contains(cut.glyphs[@start + i]) { return :first_misfit(letter) }
   }
 
   none
@@ -98,10 +98,10 @@ pub fn Run.written_from(self, first: Space, cut: Face) -> (Sketch, Letter?) {
   claim if first == @start and @fits(cut) { @stands_in(result.0.over(cut), first) }
 
   var sketch = Sketch { cursor: first }
-  var misfit: Letter? = none
+  var refused: Letter? = none
   for at, letter in @letters {
     invariant if @face_from(first) is some(word) and word.keeps(cut) {
-      misfit is none
+      refused is none
         and sketch.cursor == min(first + at, space_count - 1)
         and every space in 0..space_count {
           cut.glyphs[space].plus(sketch.pencil.glyphs[space])
@@ -115,8 +115,8 @@ pub fn Run.written_from(self, first: Space, cut: Face) -> (Sketch, Letter?) {
       }
     }
 
-    misfit = if sketch.write(letter, cut) { none } else { letter }
+    refused = if sketch.write(letter, cut) { none } else { letter }
   }
 
-  (sketch, misfit)
+  (sketch, refused)
 }

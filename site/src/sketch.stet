@@ -102,15 +102,16 @@ pub fn Sketch.step_toward(edit self, goal: Face, cut: Face) {
   }
 }
 
-pub type Verdict = blank | not_a_letter(Space) | has_gap | unlisted(Text) | ready(Text)
+pub type Verdict = blank | not_a_letter(Space) | has_gap | unlisted(Text) | can_follow(Text)
 
-// Whether the sketch can be cut, and if it can't, why.
+// Whether the sketch is a word that can follow, and if it isn't, why. Such a word may still not be
+// ready to cut, after a slip in typing, which `Draft.ready_word` knows about.
 pub fn Sketch.verdict(self, tile: Tile) -> Verdict {
-  claim (result is :ready(_)) == tile.may_become(@over(tile.latest()))
+  claim (result is :can_follow(_)) == tile.may_become(@over(tile.latest()))
   claim (result is :blank) == (@over(tile.latest()) == tile.latest())
 
   face = @over(tile.face())
-  if tile.allows(face) { return :ready(face.word()) }
+  if tile.allows(face) { return :can_follow(face.word()) }
   if face == tile.face() { return :blank }
   if face.glyphs.find_where(is_scribble) is some(space) { return :not_a_letter(space) }
   if face.word().has(' ') { :has_gap } else { :unlisted(face.word()) }

@@ -6,11 +6,11 @@ fn sketch_of(start: Space, letters: [Letter]) -> Sketch {
   sketch
 }
 
-test "the verdict says what stands between a sketch and a cut" {
+test "the verdict says why a sketch isn't a word that can follow" {
   tile = small_tile()
   expect sketch_of(1, [:f, :o]).verdict(tile) == :blank
   expect sketch_of(1, [:r]).verdict(tile) == :unlisted("ROX")
-  expect sketch_of(1, [:b, :o, :x, :y]).verdict(tile) == :ready("BOXY")
+  expect sketch_of(1, [:b, :o, :x, :y]).verdict(tile) == :can_follow("BOXY")
 
   var sketch = sketch_of(1, [:p])
   sketch.draw(Scratch { space: 4, stroke: :top }, tile.face())

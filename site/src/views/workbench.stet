@@ -74,10 +74,10 @@ view WorkingTile() {
 
 // They lie over the tile's edge, so that nothing moves when a run begins.
 view TypedLetters() {
-  <p id="run" class.slipped={bench.slip is not none}>
+  <p id="run" class.slipped={bench.has_slipped}>
     <small>"Typed "</small>
     <strong>{bench.typed}</strong>
-    if bench.slip is not none { <small>" Can't be cut"</small> }
+    if bench.has_slipped { <small>" Can't be cut"</small> }
   </p>
 }
 
@@ -104,11 +104,7 @@ view FinishedButtons() {
 view CuttingButtons() {
   <div class="buttons">
     <button class="ghost" on.click={bench.hint()}><Icon name={icons.lightbulb}/>"Hint"</button>
-    <button
-      class="ghost"
-      disabled={bench.verdict == :blank and bench.typed == ""}
-      on.click={bench.rub_out()}
-    >
+    <button class="ghost" disabled={not bench.can_rub_out} on.click={bench.rub_out()}>
       <Icon name={icons.eraser}/>"Rub out"
     </button>
     <button class="primary" disabled={bench.ready_word is none} on.click={moves.cut()}>
