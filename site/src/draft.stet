@@ -90,6 +90,7 @@ pub fn Draft.ready_word(self) -> Face? {
 }
 
 // What matters most about a draft. Several of these may be true at once, and the first is given.
+// It's `part_of_hint` when the pencil is just as a hint left it, and isn't a whole word yet.
 pub type Status = refused(Letter) | slipped(Slip) | part_of_hint | sketched(Verdict)
 
 pub fn Draft.status(self) -> Status {
